@@ -1,0 +1,15 @@
+# Notes
+
+## Open questions about the spec
+1. **Is an open reservation part of the charged count?** The spec says that prepare charges the pool, and also that the charged count *always* equals the pages in the maps, which a prepared range hasn't joined yet. Here prepare's charge is counted apart, as `pending`, and commit moves it to `charged`. So `charged + pending + free` is always the pool's size.
+2. **Does a resident page join the map?** The spec says that it counts as reserved, so it isn't charged, and that commit adds the range to the map. If the whole range were added, the maps would hold more pages than were charged, and a truncate would give back pages that the pool never paid. Here commit adds the range less the resident pages that prepare skipped.
+3. **What if a hole is punched between prepare and commit?** The spec doesn't say. If the hole takes a page that prepare skipped, as already reserved or resident, the charge no longer covers the range. Charging more would break the spec's rule, and succeeding would let a later fault find the pool empty. Here that commit fails, the whole charge goes back, and the caller prepares again.
+
+## Rules that must always hold
+1. A commit charges what its prepare counted, less what other commits reserved in between. That overlap goes back to the pool, so no page is paid for twice.
+2. Once a commit succeeds, every page of its range is reserved, or was resident when it was prepared.
+3. Every prepared reservation is committed or aborted, exactly once, and an abort returns its whole charge.
+4. The charged count equals the number of reserved pages across all maps.
+5. The pool never promises more pages than it has, and refuses a range only if it doesn't fit.
+6. A file's ranges never overlap.
+7. A truncate or a hole gives back exactly the reserved pages inside it, and touches no other file.
