@@ -25,6 +25,15 @@ pub fn PageSet.range_from(self, page: Int) -> PageRange? {
   PageRange { start: entry.value, end: entry.key }
 }
 
+// Returns the first run of pages in the range that aren't in the set, if there is one.
+pub fn PageSet.first_gap(self, range: PageRange) -> PageRange? {
+  var start = range.start
+  if @range_from(start) is some(around) and around.start <= start { start = around.end }
+  if start >= range.end { return none }
+  next = @range_from(start) else return PageRange { start, end: range.end }
+  PageRange { start, end: min(next.start, range.end) }
+}
+
 // Returns the ranges in ascending order. No two of them overlap or touch.
 pub fn PageSet.ranges(self) -> List<PageRange> {
   var ranges = List<PageRange>()
@@ -45,6 +54,10 @@ pub fn PageSet.add(edit self, range: PageRange) {
   }
 
   @insert_apart(merged)
+}
+
+pub fn PageSet.add_all(edit self, other: PageSet) {
+  for range in other.ranges() { @add(range) }
 }
 
 // Removes the pages in the hole, which may shorten a range or split it in two.

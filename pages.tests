@@ -20,6 +20,15 @@ test "a hole splits a range, and an empty hole doesn't" {
   expect set.size == 8
 }
 
+test "a gap runs from the first missing page to the next range" {
+  set = set_of([range(2, 4), range(6, 8)])
+  expect set.first_gap(range(0, 9)) == range(0, 2)
+  expect set.first_gap(range(3, 9)) == range(4, 6)
+  expect set.first_gap(range(3, 5)) == range(4, 5)
+  expect set.first_gap(range(6, 9)) == range(8, 9)
+  expect set.first_gap(range(2, 4)) is none and set.first_gap(range(5, 5)) is none
+}
+
 test "a set can hold every page" {
   last = Int.max_value()
   var set = set_of([range(last - 1, last), range(0, last), range(1, last)])

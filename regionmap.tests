@@ -1,0 +1,120 @@
+import sim
+import tasks
+
+const heap = FileId(1)
+const index = FileId(2)
+
+fn range(start: Pages, end: Pages) -> PageRange { PageRange { start, end } }
+
+fn none_resident(_page: Int) -> Bool { false }
+
+fn Pool.must_prepare(edit self, file: FileId, start: Pages, end: Pages) -> Reservation {
+  @prepare(file, range(start, end), none_resident) catch e { panic("{e}") }
+}
+
+fn Pool.reserve(edit self, file: FileId, start: Pages, end: Pages) -> ignorable Receipt {
+  reservation = @prepare(file, range(start, end), none_resident)
+  @commit(reservation)
+}
+
+// The charged, pending and free counts.
+fn Pool.counts(self) -> (Int, Int, Int) { (@charged, @pending, @free()) }
+
+test "prepare sets pages aside, and commit adds them to the map" {
+  var pool = Pool.new(10)
+  reservation = pool.must_prepare(heap, 2, 6)
+  expect reservation.counted == 4
+  expect pool.counts() == (0, 4, 6) and pool.ranges(heap) == []
+
+  expect pool.commit(reservation) == Receipt { added: 4, surplus: 0 }
+  expect pool.counts() == (4, 0, 6) and pool.ranges(heap) == [range(2, 6)]
+}
+
+test "abort returns the charge" {
+  var pool = Pool.new(10)
+  reservation = pool.must_prepare(heap, 2, 6)
+  pool.abort(reservation)
+  expect pool.counts() == (0, 0, 10) and pool.ranges(heap) == []
+}
+
+test "only the pages that this file hasn't reserved are counted" {
+  var pool = Pool.new(20)
+  pool.reserve(heap, 2, 4)
+  pool.reserve(heap, 6, 8)
+  expect pool.reserve(heap, 0, 10) == Receipt { added: 6, surplus: 0 }
+  expect pool.reserve(index, 0, 10) == Receipt { added: 10, surplus: 0 }
+  expect pool.ranges(heap) == [range(0, 10)] and pool.counts() == (20, 0, 0)
+}
+
+test "what another commit covered in between is refunded" {
+  var pool = Pool.new(12)
+  first = pool.must_prepare(heap, 0, 6)
+  second = pool.must_prepare(heap, 4, 10)
+  expect pool.counts() == (0, 12, 0)
+
+  expect pool.commit(second) == Receipt { added: 6, surplus: 0 }
+  expect pool.commit(first) == Receipt { added: 4, surplus: 2 }
+  expect pool.ranges(heap) == [range(0, 10)] and pool.counts() == (10, 0, 2)
+}
+
+test "an abort doesn't take pages from a reservation that overlaps it" {
+  var pool = Pool.new(12)
+  first = pool.must_prepare(heap, 0, 6)
+  second = pool.must_prepare(heap, 4, 10)
+  pool.abort(first)
+  expect pool.commit(second) == Receipt { added: 6, surplus: 0 }
+  expect pool.ranges(heap) == [range(4, 10)] and pool.counts() == (6, 0, 6)
+}
+
+test "a resident page is neither charged nor added to the map" {
+  var pool = Pool.new(3)
+  reservation = pool.prepare(heap, range(0, 7), page => page is 0 | 3 | 4 | 6)
+  expect pool.commit(reservation) == Receipt { added: 3, surplus: 0 }
+  expect pool.ranges(heap) == [range(1, 3), range(5, 6)]
+}
+
+test "a range that doesn't fit is refused, and nothing changes" {
+  var pool = Pool.new(5)
+  pool.reserve(heap, 0, 2)
+  expect pool.reserve(heap, 0, 6) fails Exhausted { free: 3 }
+  expect pool.reserve(heap, 0, Int.max_value()) fails Exhausted { free: 3 }
+  expect pool.counts() == (2, 0, 3)
+  expect "{Exhausted { free: 3 }}" == "the range needs more than the pool's 3 free pages"
+}
+
+test "a full pool still accepts a range that needs nothing" {
+  var pool = Pool.new(2)
+  pool.reserve(heap, 0, 2)
+  expect pool.reserve(heap, 0, 2) == Receipt { added: 0, surplus: 0 }
+  expect pool.reserve(index, 9, 9) == Receipt { added: 0, surplus: 0 }
+}
+
+data Unreadable { page: Int }
+
+fn Pool.prepare_with_a_bad_page(edit self, bad_page: Int) {
+  reservation = @prepare(heap, range(0, 5), page => {
+    if page == bad_page { fail Unreadable { page } }
+    false
+  })
+
+  @abort(reservation)
+}
+
+test "a lookup's failure is passed on, and nothing changes" {
+  var pool = Pool.new(10)
+  expect pool.prepare_with_a_bad_page(3) fails Unreadable { page: 3 }
+  expect pool.counts() == (0, 0, 10)
+}
+
+fn commit_to_the_wrong_pool() {
+  var pool = Pool.new(10), other = Pool.new(10)
+  ours = pool.must_prepare(heap, 0, 2)
+  theirs = other.must_prepare(heap, 0, 5)
+  pool.commit(theirs)
+  other.abort(ours)
+}
+
+test "another pool's reservation isn't taken for one with the same number" {
+  sim.allow_panics(1)
+  expect tasks.isolated(commit_to_the_wrong_pool) fails tasks.StopReport { reason: :panic, .. }
+}
