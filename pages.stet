@@ -12,6 +12,12 @@ pub fn PageRange.size(self) -> Pages { @end - @start }
 
 pub fn PageRange.has(self, page: Int) -> Bool { @start <= page < @end }
 
+// Returns the pages that are in both ranges, which may be none of them.
+pub fn PageRange.overlap(self, other: PageRange) -> PageRange {
+  start = max(@start, other.start)
+  PageRange { start, end: max(start, min(@end, other.end)) }
+}
+
 // Each range is stored as its start, under the key of its end. So the first key above a page
 // belongs to the range that has that page, or else to the next range.
 pub type PageSet { start_by_end: SortedMap<Int, Int>, pub readonly size: Pages }

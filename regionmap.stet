@@ -40,7 +40,7 @@ pub unique type Reservation {
 
 // The pool's record of an open reservation. It has the very pages that were counted, and not just
 // their number, so that a commit can't add a page that wasn't paid for.
-type Hold { file: FileId, range: PageRange, counted: PageSet }
+type Hold { file: FileId, range: PageRange, counted: PageSet, is_stale: Bool = false }
 
 // How a commit settled its reservation's count, which is the sum of the two.
 pub data Receipt {
@@ -57,6 +57,16 @@ pub data Exhausted { free: Pages }
 Exhausted is Shown {
   fn text(self) -> Text {
     "the range needs more than the pool's {@free.with_noun("free page")}"
+  }
+}
+
+// Since the range was prepared, a truncate or a hole has taken a page that was reserved or resident
+// then, so the charge no longer covers the range. It has been returned. Prepare the range again.
+pub data Stale { file: FileId, range: PageRange }
+
+Stale is Shown {
+  fn text(self) -> Text {
+    "pages {@range.start}..{@range.end} of file {u64(@file)} were cut after they were prepared"
   }
 }
 
@@ -89,8 +99,10 @@ pub fn Pool.prepare<E>(
 }
 
 // Adds the pages that were counted to the file's map, and refunds those that are there by now.
-pub fn Pool.commit(edit self, take reservation: Reservation) -> ignorable Receipt {
+// If it fails, it has aborted the reservation.
+pub fn Pool.commit(edit self, take reservation: Reservation) -> ignorable Receipt fails Stale {
   hold = @close(reservation)
+  if hold.is_stale { fail Stale { file: hold.file, range: hold.range } }
   if hold.counted.size == 0 { return Receipt { added: 0, surplus: 0 } }
 
   edit map = @maps.get_or_insert(hold.file, PageSet.new())
@@ -103,6 +115,33 @@ pub fn Pool.commit(edit self, take reservation: Reservation) -> ignorable Receip
 
 // Returns a reservation's whole charge to the pool.
 pub fn Pool.abort(edit self, take reservation: Reservation) { _ = @close(reservation) }
+
+// Gives back the file's reserved pages that lie in the hole, and returns how many there were. Call
+// it whenever you drop resident pages too, since an open reservation may be relying on them.
+pub fn Pool.punch_hole(edit self, file: FileId, hole: PageRange) -> ignorable Pages {
+  for _, edit hold in @holds {
+    if hold.file == file and hold.relies_on_any(hole) { hold.is_stale = true }
+  }
+
+  edit map = @maps.get(file) else return 0
+  size_before = map.size
+  map.remove(hole)
+  released = size_before - map.size
+  if map.size == 0 { @maps.swap_remove(file) }
+  @charged -= released
+  released
+}
+
+// Gives back the file's reserved pages from `new_size` on, and returns how many there were. To
+// delete a file, truncate it to 0.
+pub fn Pool.truncate(edit self, file: FileId, new_size: Pages) -> ignorable Pages {
+  @punch_hole(file, PageRange { start: new_size, end: Int.max_value() })
+}
+
+// Whether the hole has a page that prepare skipped, because it was reserved or resident.
+fn Hold.relies_on_any(self, hole: PageRange) -> Bool {
+  @counted.first_gap(@range.overlap(hole)) is not none
+}
 
 // Finishes a reservation, and frees the pages that were set aside for it.
 fn Pool.close(edit self, take reservation: Reservation) -> Hold {

@@ -12,6 +12,10 @@ fn Pool.must_prepare(edit self, file: FileId, start: Pages, end: Pages) -> Reser
   @prepare(file, range(start, end), none_resident) catch e { panic("{e}") }
 }
 
+fn Pool.must_commit(edit self, take reservation: Reservation) -> Receipt {
+  @commit(reservation) catch e { panic("{e}") }
+}
+
 fn Pool.reserve(edit self, file: FileId, start: Pages, end: Pages) -> ignorable Receipt {
   reservation = @prepare(file, range(start, end), none_resident)
   @commit(reservation)
@@ -52,7 +56,7 @@ test "what another commit covered in between is refunded" {
   second = pool.must_prepare(heap, 4, 10)
   expect pool.counts() == (0, 12, 0)
 
-  expect pool.commit(second) == Receipt { added: 6, surplus: 0 }
+  expect pool.must_commit(second) == Receipt { added: 6, surplus: 0 }
   expect pool.commit(first) == Receipt { added: 4, surplus: 2 }
   expect pool.ranges(heap) == [range(0, 10)] and pool.counts() == (10, 0, 2)
 }
@@ -89,6 +93,59 @@ test "a full pool still accepts a range that needs nothing" {
   expect pool.reserve(index, 9, 9) == Receipt { added: 0, surplus: 0 }
 }
 
+test "a hole gives back the reserved pages inside it, in that file alone" {
+  var pool = Pool.new(20)
+  pool.reserve(heap, 0, 4)
+  pool.reserve(heap, 6, 10)
+  pool.reserve(index, 0, 10)
+  expect pool.punch_hole(heap, range(3, 8)) == 3
+  expect pool.punch_hole(heap, range(3, 8)) == 0
+  expect pool.punch_hole(FileId(9), range(3, 8)) == 0
+  expect pool.ranges(heap) == [range(0, 3), range(8, 10)] and pool.ranges(index) == [range(0, 10)]
+  expect pool.counts() == (15, 0, 5)
+}
+
+test "a truncate gives back every page from the new size on" {
+  var pool = Pool.new(20)
+  pool.reserve(heap, 0, 10)
+  pool.reserve(heap, Int.max_value() - 1, Int.max_value())
+  expect pool.truncate(heap, 4) == 7
+  expect pool.ranges(heap) == [range(0, 4)]
+  expect pool.truncate(heap, 0) == 4
+  expect pool.counts() == (0, 0, 20) and pool.maps.is_empty()
+}
+
+test "a commit is refused, and refunded, if a reserved page that it skipped was punched" {
+  var pool = Pool.new(10)
+  pool.reserve(heap, 0, 4)
+  reservation = pool.must_prepare(heap, 2, 8)
+  pool.punch_hole(heap, range(3, 4))
+  expect pool.commit(reservation) fails Stale { file: heap, range: range(2, 8) }
+  expect pool.ranges(heap) == [range(0, 3)] and pool.counts() == (3, 0, 7)
+  expect pool.reserve(heap, 2, 8) == Receipt { added: 5, surplus: 0 }
+}
+
+test "a commit is refused if a resident page that it skipped was cut off" {
+  var pool = Pool.new(10)
+  reservation = pool.prepare(heap, range(0, 4), page => page == 3)
+  pool.truncate(heap, 3)
+  expect pool.commit(reservation) fails Stale { .. }
+  expect pool.counts() == (0, 0, 10)
+  expect "{Stale { file: heap, range: range(0, 4) }}"
+    == "pages 0..4 of file 1 were cut after they were prepared"
+}
+
+test "a hole in the pages that were counted, or elsewhere, doesn't stop a commit" {
+  var pool = Pool.new(20)
+  pool.reserve(heap, 0, 4)
+  reservation = pool.must_prepare(heap, 2, 8)
+  pool.punch_hole(heap, range(0, 2))
+  pool.truncate(heap, 4)
+  pool.truncate(index, 0)
+  expect pool.commit(reservation) == Receipt { added: 4, surplus: 0 }
+  expect pool.ranges(heap) == [range(2, 8)]
+}
+
 data Unreadable { page: Int }
 
 fn Pool.prepare_with_a_bad_page(edit self, bad_page: Int) {
@@ -110,7 +167,7 @@ fn commit_to_the_wrong_pool() {
   var pool = Pool.new(10), other = Pool.new(10)
   ours = pool.must_prepare(heap, 0, 2)
   theirs = other.must_prepare(heap, 0, 5)
-  pool.commit(theirs)
+  _ = pool.must_commit(theirs)
   other.abort(ours)
 }
 
