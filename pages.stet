@@ -8,6 +8,10 @@ pub type Pages = Int where it >= 0
 // The pages from `start` up to, but not including, `end`. It may be empty.
 pub data PageRange { start: Pages, end: Pages } where start <= end
 
+PageRange is Shown {
+  fn text(self) -> Text { "{@start}..{@end}" }
+}
+
 pub fn PageRange.size(self) -> Pages { @end - @start }
 
 pub fn PageRange.has(self, page: Int) -> Bool { @start <= page < @end }

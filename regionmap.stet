@@ -23,6 +23,9 @@ pub unique type Pool {
   // The pages set aside for reservations that haven't been committed or aborted yet.
   pub readonly pending: Pages = 0,
 
+  // The total that commits have ever refunded because they overlapped.
+  pub readonly surplus_returned: Pages = 0,
+
   maps: Map<FileId, PageSet> = Map(),
   holds: Map<Int, Hold> = Map(),
   next_id: Int = 0,
@@ -51,6 +54,33 @@ pub data Receipt {
   surplus: Pages,
 }
 
+// The state of a pool at one moment.
+pub data Report {
+  size: Pages,
+  charged: Pages,
+  pending: Pages,
+  free: Pages,
+  surplus_returned: Pages,
+
+  // Each file that has a reserved page, in order of id.
+  files: List<FileReport>,
+}
+
+pub data FileReport { file: FileId, ranges: List<PageRange> }
+
+Report is Shown {
+  fn text(self) -> Text {
+    var text = "pool of {@size}: {@charged} charged, {@pending} pending, {@free} free"
+    text.add(", {@surplus_returned} surplus returned")
+    for entry in @files {
+      text.add("\nfile {u64(entry.file)}:")
+      for range in entry.ranges { text.add(" {range}") }
+    }
+
+    text
+  }
+}
+
 // The range needs more pages than the pool has free.
 pub data Exhausted { free: Pages }
 
@@ -66,7 +96,7 @@ pub data Stale { file: FileId, range: PageRange }
 
 Stale is Shown {
   fn text(self) -> Text {
-    "pages {@range.start}..{@range.end} of file {u64(@file)} were cut after they were prepared"
+    "pages {@range} of file {u64(@file)} were cut after they were prepared"
   }
 }
 
@@ -79,6 +109,23 @@ pub fn Pool.free(self) -> Pages { @size - @charged - @pending }
 pub fn Pool.ranges(self, file: FileId) -> List<PageRange> {
   map = @maps.get(file) else return []
   map.ranges()
+}
+
+// Whether the page is in the file's map.
+pub fn Pool.is_reserved(self, file: FileId, page: Int) -> Bool {
+  @maps.get(file) is some(map) and map.range_from(page) is some(range) and range.has(page)
+}
+
+pub fn Pool.report(self) -> Report {
+  files = @maps.keys().sorted().map(file => FileReport { file, ranges: @ranges(file) })
+  Report {
+    size: @size,
+    charged: @charged,
+    pending: @pending,
+    free: @free(),
+    surplus_returned: @surplus_returned,
+    files,
+  }
 }
 
 // Counts the range's pages that are neither reserved nor resident, and sets that many aside.
@@ -110,7 +157,9 @@ pub fn Pool.commit(edit self, take reservation: Reservation) -> ignorable Receip
   map.add_all(hold.counted)
   added = map.size - size_before
   @charged += added
-  Receipt { added, surplus: hold.counted.size - added }
+  surplus = hold.counted.size - added
+  @surplus_returned += surplus
+  Receipt { added, surplus }
 }
 
 // Returns a reservation's whole charge to the pool.

@@ -146,6 +146,33 @@ test "a hole in the pages that were counted, or elsewhere, doesn't stop a commit
   expect pool.ranges(heap) == [range(2, 8)]
 }
 
+test "a report has each file's ranges, the pool's counts and the surplus so far" {
+  var pool = Pool.new(30)
+  pool.reserve(index, 0, 2)
+  for start in [0, 10] {
+    late = pool.must_prepare(heap, start, start + 4)
+    _ = pool.must_commit(pool.must_prepare(heap, start + 1, start + 5))
+    expect pool.commit(late).surplus == 3
+  }
+
+  pool.reserve(FileId(3), 5, 5)
+  open = pool.must_prepare(FileId(4), 0, 7)
+  report = pool.report()
+  pool.abort(open)
+  expect "{report}" == """
+    pool of 30: 12 charged, 7 pending, 11 free, 6 surplus returned
+    file 1: 0..5 10..15
+    file 2: 0..2
+    """
+}
+
+test "a range has its start and not its end" {
+  var pool = Pool.new(10)
+  pool.reserve(heap, 2, 4)
+  expect [-1, 1, 2, 3, 4].filter(page => pool.is_reserved(heap, page)) == [2, 3]
+  expect not pool.is_reserved(index, 2)
+}
+
 data Unreadable { page: Int }
 
 fn Pool.prepare_with_a_bad_page(edit self, bad_page: Int) {
