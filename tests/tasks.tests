@@ -1,0 +1,71 @@
+// Several tasks share one pool, and wait between their prepare and their commit.
+
+import regionmap { FileId, PageRange, Pool, Receipt, Reservation }
+import sim
+import tasks
+
+const heap = FileId(1)
+
+shared port Memory = SharedPool { prepare, commit, punch_hole, report }
+
+type SharedPool { pool: Pool }
+
+fn SharedPool.prepare(edit self, range: PageRange) -> Reservation? {
+  @pool.prepare(heap, range, _ => false) catch _ { return none }
+}
+
+fn SharedPool.commit(edit self, take reservation: Reservation) -> Receipt? {
+  range = reservation.range
+  receipt = @pool.commit(reservation) catch _ { return none }
+  for page in range.start..range.end { expect @pool.is_reserved(heap, page) }
+  receipt
+}
+
+fn SharedPool.punch_hole(edit self, hole: PageRange) -> Int { @pool.punch_hole(heap, hole) }
+
+fn SharedPool.report(self) -> regionmap.Report { @pool.report() }
+
+fn pause() { _ = tasks.sleep(Duration.from_ms(Sim.below(3))) }
+
+// Prepares again for as long as a hole spoils the commit, and returns how many pages were added.
+fn reserve(range: PageRange) -> Int {
+  loop {
+    pause()
+    reservation = Memory.prepare(range) else panic("the pool has room for every task")
+    pause()
+    counted = reservation.counted
+    receipt = Memory.commit(reservation) else continue
+    expect receipt.added + receipt.surplus == counted
+    return receipt.added
+  }
+}
+
+test "tasks that reserve overlapping ranges pay for each page once" {
+  with Memory = SharedPool { pool: Pool.new(18) } {
+    added = simulate(only: [], () => {
+      tasks.map([0, 2, 4], start => reserve(PageRange { start, end: start + 6 }))
+    })
+
+    expect added.sum() == 10
+    expect Memory.report().files[0].ranges == [PageRange { start: 0, end: 10 }]
+    expect Memory.report().free == 8
+  }
+}
+
+test "no page is lost when a hole is punched while tasks reserve" {
+  with Memory = SharedPool { pool: Pool.new(18) } {
+    changes = simulate(only: [], () => tasks.map_index(4, task => {
+      if task < 3 {
+        return reserve(PageRange { start: 2 * task, end: 2 * task + 6 })
+      }
+
+      pause()
+      pause()
+      -Memory.punch_hole(PageRange { start: 3, end: 7 })
+    }))
+
+    report = Memory.report()
+    expect report.charged == changes.sum() and report.free == 18 - changes.sum()
+    expect report.charged == report.files[0].ranges.sum(range => range.size())
+  }
+}
