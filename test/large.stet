@@ -1,0 +1,59 @@
+// Takes a pool of a million pages, which is 2 TiB of 2 MiB pages, through its most fragmented
+// states. It checks the counts at each stage, and prints how long the stage took.
+
+import random
+import regionmap { FileId, PageRange, Pool }
+
+const page_count = 1 << 20
+const half = page_count / 2
+const heap = FileId(1)
+const everything = PageRange { start: 0, end: page_count }
+
+data WrongCount { stage: Text, charged: Int, expected: Int }
+
+fn one_page(page: Int) -> PageRange { PageRange { start: page, end: page + 1 } }
+
+fn reserve(edit pool: Pool, file: FileId, range: PageRange) {
+  reservation = pool.prepare(file, range, _ => false)
+  pool.commit(reservation)
+}
+
+fn run_stage<E>(edit pool: Pool, stage: Str, expected: Int, work: fn(edit Pool) fails E) {
+  started = Clock.monotonic()
+  work(edit pool)
+  Console.print("{stage}: {(Clock.monotonic() - started).ms()} ms")
+
+  listed = pool.report().files.sum(file => file.ranges.sum(range => range.size()))
+  if pool.charged != expected or listed != expected or pool.free() != page_count - expected {
+    fail WrongCount { stage, charged: pool.charged, expected }
+  }
+}
+
+fn main() {
+  var memory = Pool.new(page_count), rng = random.new(1)
+  var even_pages = List.filled_by(half, n => 2 * n)
+  rng.shuffle(edit even_pages)
+
+  run_stage(edit memory, "reserve each even page, in random order", half, (edit pool) => {
+    for page in even_pages { reserve(edit pool, heap, one_page(page)) }
+  })
+
+  run_stage(edit memory, "fill every gap with one commit", page_count, (edit pool) => {
+    reserve(edit pool, heap, everything)
+  })
+
+  run_stage(edit memory, "punch each even page, in random order", half, (edit pool) => {
+    for page in even_pages { pool.punch_hole(heap, one_page(page)) }
+  })
+
+  run_stage(edit memory, "truncate to nothing", 0, (edit pool) => { pool.truncate(heap, 0) })
+
+  run_stage(edit memory, "reserve around each odd page, resident", half, (edit pool) => {
+    reservation = pool.prepare(heap, everything, page => page % 2 == 1)
+    pool.commit(reservation)
+  })
+
+  run_stage(edit memory, "give the rest to a file each", page_count, (edit pool) => {
+    for n in 0..half { reserve(edit pool, FileId(u64(n + 2)), one_page(n)) }
+  })
+}
