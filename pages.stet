@@ -207,6 +207,28 @@ pub proof fn counts_add_up(one: fn(Int) -> Bool, other: fn(Int) -> Bool, whole: 
   claim count_pages(one) + count_pages(other) == count_pages(whole)
 }
 
+// If a set and a separate range all pass a test, then at least that many pages pass it.
+pub proof fn count_is_at_least(set: PageSet, range: PageRange, passes: fn(Int) -> Bool) {
+  require every page: Int { not (set.has(page) and range.has(page)) }
+  require every page: Int {
+    if set.has(page) or range.has(page) { passes(page) }
+  }
+
+  claim count_pages(passes) >= set.size + range.size()
+
+  range_counts_its_size(range)
+  counts_add_up(
+    page => set.has(page),
+    page => range.has(page),
+    page => set.has(page) or range.has(page),
+  )
+  counts_add_up(
+    page => set.has(page) or range.has(page),
+    page => passes(page) and not (set.has(page) or range.has(page)),
+    passes,
+  )
+}
+
 proof fn range_counts_its_size(range: PageRange) {
   claim count_pages(page => range.has(page)) == range.size()
 

@@ -5,7 +5,7 @@
 
 pub module
 
-import ./pages { PageSet }
+import ./pages { PageSet, count_pages }
 
 pub type Pages = pages.Pages
 pub type PageRange = pages.PageRange
@@ -30,6 +30,10 @@ pub unique type Pool {
   holds: Map<Int, Hold> = Map(),
   next_id: Int = 0,
 }
+  claim @charged == @maps.values().sum(map => map.size)
+  claim @pending == @holds.values().sum(hold => hold.counted.size)
+  claim @charged + @pending <= @size
+  claim every id, _ in @holds { id < @next_id }
 
 // A prepared range, which has to be passed to `commit` or `abort` on the pool that prepared it.
 pub unique type Reservation {
@@ -100,10 +104,18 @@ Stale is Shown {
   }
 }
 
-pub fn Pool.new(size: Pages) -> Pool { Pool { size } }
+pub fn Pool.new(size: Pages) -> Pool {
+  claim result.size == size and result.free() == size
+
+  Pool { size }
+}
 
 // Returns how many more pages can be prepared.
-pub fn Pool.free(self) -> Pages { @size - @charged - @pending }
+pub fn Pool.free(self) -> Pages {
+  claim @charged + @pending + result == @size
+
+  @size - @charged - @pending
+}
 
 // Returns a file's reserved ranges in ascending order, with neighbors merged.
 pub fn Pool.ranges(self, file: FileId) -> List<PageRange> {
@@ -113,6 +125,8 @@ pub fn Pool.ranges(self, file: FileId) -> List<PageRange> {
 
 // Whether the page is in the file's map.
 pub fn Pool.is_reserved(self, file: FileId, page: Int) -> Bool {
+  claim result == @has(file, page)
+
   @maps.get(file) is some(map) and map.range_from(page) is some(range) and range.has(page)
 }
 
@@ -137,6 +151,27 @@ pub fn Pool.prepare<E>(
   range: PageRange,
   is_resident: readonly fn(Int) -> Bool fails E,
 ) -> Reservation fails Exhausted | E {
+  spec needed = count_pages(
+    page => range.has(page) and not (old self).has(file, page) and not is_resident(page)
+  )
+
+  claim fails == (needed > (old self).free())
+  claim if fails { identical(self, old self) }
+  claim if succeeds {
+    result.file == file
+      and result.range == range
+      and result.counted == needed
+      and @pending == old @pending + needed
+  }
+
+  claim if succeeds {
+    every page: Int {
+      @counted(result, page) == (range.has(page) and not @has(file, page) and not is_resident(page))
+    }
+  }
+
+  claim identical(@maps, old @maps)
+
   counted = @needed_pages(file, range, is_resident)
   reservation = Reservation { id: @next_id, file, range, counted: counted.size }
   @pending += counted.size
@@ -148,6 +183,32 @@ pub fn Pool.prepare<E>(
 // Adds the pages that were counted to the file's map, and refunds those that are there by now.
 // If it fails, it has aborted the reservation.
 pub fn Pool.commit(edit self, take reservation: Reservation) -> ignorable Receipt fails Stale {
+  spec file = (old reservation).file
+  spec overlap =
+    count_pages(page => (old self).counted(old reservation, page) and (old self).has(file, page))
+
+  claim @pending == old @pending - (old reservation).counted
+  claim if fails {
+    identical(@maps, old @maps) and @surplus_returned == old @surplus_returned
+  }
+
+  claim if succeeds {
+    result.surplus == overlap
+      and result.added == (old reservation).counted - overlap
+      and @charged == old @charged + result.added
+      and @surplus_returned == old @surplus_returned + overlap
+  }
+
+  claim if succeeds {
+    every other: FileId {
+      every page: Int {
+        @has(other, page)
+          == ((old self).has(other, page)
+            or (other == file and (old self).counted(old reservation, page)))
+      }
+    }
+  }
+
   hold = @close(reservation)
   if hold.is_stale { fail Stale { file: hold.file, range: hold.range } }
   if hold.counted.size == 0 { return Receipt { added: 0, surplus: 0 } }
@@ -163,7 +224,12 @@ pub fn Pool.commit(edit self, take reservation: Reservation) -> ignorable Receip
 }
 
 // Returns a reservation's whole charge to the pool.
-pub fn Pool.abort(edit self, take reservation: Reservation) { _ = @close(reservation) }
+pub fn Pool.abort(edit self, take reservation: Reservation) {
+  claim @free() == (old self).free() + (old reservation).counted
+  claim identical(@maps, old @maps)
+
+  _ = @close(reservation)
+}
 
 // Gives back the file's reserved pages that lie in the hole, and returns how many there were. Call
 // it whenever you drop resident pages too, since an open reservation may be relying on them.
@@ -216,14 +282,47 @@ fn Pool.needed_pages<E>(
   range: PageRange,
   is_resident: readonly fn(Int) -> Bool fails E,
 ) -> PageSet fails Exhausted | E {
+  claim if succeeds { result.size <= @free() }
+  claim if succeeds {
+    every page: Int {
+      result.has(page) == (range.has(page) and not @has(file, page) and not is_resident(page))
+    }
+  }
+
+  claim if fails {
+    count_pages(page => range.has(page) and not @has(file, page) and not is_resident(page))
+      > @free()
+  }
+
   var needed = PageSet.new(), rest = range
   while @first_gap(file, rest) is some(gap) {
+    invariant range.start <= rest.start and rest.end == range.end and needed.size <= @free()
+    invariant every each: Int {
+      needed.has(each)
+        == (range.start <= each < rest.start and not @has(file, each) and not is_resident(each))
+    }
+
+    decreases rest.size()
+
     var run_start = gap.start
     for page in gap.start..gap.end {
+      invariant gap.start <= run_start <= page and needed.size + page - run_start <= @free()
+      invariant every each: Int {
+        needed.has(each)
+          == (range.start <= each < run_start and not @has(file, each) and not is_resident(each))
+      }
+
+      invariant every each in run_start..page { not is_resident(each) }
+
       if is_resident(page) {
         needed.add(PageRange { start: run_start, end: page })
         run_start = page + 1
       } else if page - run_start >= @free() - needed.size {
+        proof pages.count_is_at_least(
+          needed,
+          PageRange { start: run_start, end: page + 1 },
+          each => range.has(each) and not @has(file, each) and not is_resident(each),
+        )
         fail Exhausted { free: @free() }
       }
     }
@@ -237,6 +336,26 @@ fn Pool.needed_pages<E>(
 
 // Returns the first run of pages in the range that aren't in the file's map.
 fn Pool.first_gap(self, file: FileId, range: PageRange) -> PageRange? {
+  claim if result is some(gap) {
+    range.start <= gap.start < gap.end <= range.end
+      and (every page in range.start..gap.start { @has(file, page) })
+      and (every page in gap.start..gap.end { not @has(file, page) })
+  } else {
+    every page in range.start..range.end { @has(file, page) }
+  }
+
   if @maps.get(file) is some(map) { return map.first_gap(range) }
   if range.size() > 0 { range } else { none }
+}
+
+// The claims above are written in terms of these definitions, which are never compiled.
+
+// Whether the page is in the file's map.
+pub spec fn Pool.has(self, file: FileId, page: Int) -> Bool {
+  @maps.get(file) is some(map) and map.has(page)
+}
+
+// Whether this is one of the pages that an open reservation counted.
+pub spec fn Pool.counted(self, reservation: Reservation, page: Int) -> Bool {
+  @holds.get(reservation.id) is some(hold) and hold.counted.has(page)
 }
