@@ -35,6 +35,13 @@ pub unique type Pool {
   claim @charged + @pending <= @size
   claim every id, _ in @holds { id < @next_id }
 
+  // A reservation that can still be committed has each page of its range provided for.
+  claim every _, hold in @holds {
+    every page in hold.range.start..hold.range.end {
+      hold.is_stale or hold.counted.has(page) or hold.resident.has(page) or @has(hold.file, page)
+    }
+  }
+
 // A prepared range, which has to be passed to `commit` or `abort` on the pool that prepared it.
 pub unique type Reservation {
   id: Int,
@@ -47,7 +54,15 @@ pub unique type Reservation {
 
 // The pool's record of an open reservation. It has the very pages that were counted, and not just
 // their number, so that a commit can't add a page that wasn't paid for.
-type Hold { file: FileId, range: PageRange, counted: PageSet, is_stale: Bool = false }
+type Hold {
+  file: FileId,
+  range: PageRange,
+  counted: PageSet,
+  is_stale: Bool = false,
+
+  // The pages that were skipped only because they were resident.
+  resident: ProofOnly<List<Int>>,
+}
 
 // How a commit settled its reservation's count, which is the sum of the two.
 pub data Receipt {
@@ -170,12 +185,28 @@ pub fn Pool.prepare<E>(
     }
   }
 
+  claim if succeeds {
+    not @is_stale(result) and every page: Int {
+      if @found_resident(result, page) { is_resident(page) }
+    }
+  }
+
   claim identical(@maps, old @maps)
+  claim if succeeds {
+    not (old @holds).has(result.id) and same_holds_but(result.id, old @holds, @holds)
+  }
 
   counted = @needed_pages(file, range, is_resident)
+  spec resident = range_list(range.start, range.end)
+    .filter(page => not counted.has(page) and not @has(file, page))
+  prove every page in range.start..range.end {
+    range_list(range.start, range.end)[page - range.start] == page
+      and (counted.has(page) or @has(file, page) or resident.has(page))
+  }
+
   reservation = Reservation { id: @next_id, file, range, counted: counted.size }
   @pending += counted.size
-  @holds[@next_id] = Hold { file, range, counted }
+  @holds[@next_id] = Hold { file, range, counted, resident: proof_only(resident) }
   @next_id += 1
   reservation
 }
@@ -209,6 +240,16 @@ pub fn Pool.commit(edit self, take reservation: Reservation) -> ignorable Receip
     }
   }
 
+  // A fault anywhere in a committed range finds a page.
+  claim if succeeds {
+    every page in (old reservation).range.start..(old reservation).range.end {
+      @has(file, page) or (old self).found_resident(old reservation, page)
+    }
+  }
+
+  claim fails == (old self).is_stale(old reservation)
+  claim same_holds_but((old reservation).id, old @holds, @holds)
+
   hold = @close(reservation)
   if hold.is_stale { fail Stale { file: hold.file, range: hold.range } }
   if hold.counted.size == 0 { return Receipt { added: 0, surplus: 0 } }
@@ -227,6 +268,7 @@ pub fn Pool.commit(edit self, take reservation: Reservation) -> ignorable Receip
 pub fn Pool.abort(edit self, take reservation: Reservation) {
   claim @free() == (old self).free() + (old reservation).counted
   claim identical(@maps, old @maps)
+  claim same_holds_but((old reservation).id, old @holds, @holds)
 
   _ = @close(reservation)
 }
@@ -234,6 +276,16 @@ pub fn Pool.abort(edit self, take reservation: Reservation) {
 // Gives back the file's reserved pages that lie in the hole, and returns how many there were. Call
 // it whenever you drop resident pages too, since an open reservation may be relying on them.
 pub fn Pool.punch_hole(edit self, file: FileId, hole: PageRange) -> ignorable Pages {
+  claim result == count_pages(page => hole.has(page) and (old self).has(file, page))
+  claim @free() == (old self).free() + result and @pending == old @pending
+  claim every other: FileId {
+    every page: Int {
+      @has(other, page) == ((old self).has(other, page) and not (other == file and hole.has(page)))
+    }
+  }
+
+  claim only_went_stale(old @holds, @holds, file, hole.start, hole.end)
+
   for _, edit hold in @holds {
     if hold.file == file and hold.relies_on_any(hole) { hold.is_stale = true }
   }
@@ -250,11 +302,24 @@ pub fn Pool.punch_hole(edit self, file: FileId, hole: PageRange) -> ignorable Pa
 // Gives back the file's reserved pages from `new_size` on, and returns how many there were. To
 // delete a file, truncate it to 0.
 pub fn Pool.truncate(edit self, file: FileId, new_size: Pages) -> ignorable Pages {
+  claim result == count_pages(page => page >= new_size and (old self).has(file, page))
+  claim @free() == (old self).free() + result and @pending == old @pending
+  claim every other: FileId {
+    every page: Int {
+      @has(other, page)
+        == ((old self).has(other, page) and not (other == file and page >= new_size))
+    }
+  }
+
+  claim only_went_stale(old @holds, @holds, file, new_size, Int.max_value())
+
   @punch_hole(file, PageRange { start: new_size, end: Int.max_value() })
 }
 
 // Whether the hole has a page that prepare skipped, because it was reserved or resident.
 fn Hold.relies_on_any(self, hole: PageRange) -> Bool {
+  claim result == any page in hole.start..hole.end { @range.has(page) and not @counted.has(page) }
+
   @counted.first_gap(@range.overlap(hole)) is not none
 }
 
@@ -358,4 +423,38 @@ pub spec fn Pool.has(self, file: FileId, page: Int) -> Bool {
 // Whether this is one of the pages that an open reservation counted.
 pub spec fn Pool.counted(self, reservation: Reservation, page: Int) -> Bool {
   @holds.get(reservation.id) is some(hold) and hold.counted.has(page)
+}
+
+// Whether an open reservation skipped this page only because it was resident.
+pub spec fn Pool.found_resident(self, reservation: Reservation, page: Int) -> Bool {
+  @holds.get(reservation.id) is some(hold) and hold.resident.has(page)
+}
+
+pub spec fn Pool.is_stale(self, reservation: Reservation) -> Bool {
+  @holds.get(reservation.id) is some(hold) and hold.is_stale
+}
+
+spec fn same_holds_but(id: Int, before: Map<Int, Hold>, after: Map<Int, Hold>) -> Bool {
+  every other: Int {
+    other == id or identical(after.get(other), before.get(other))
+  }
+}
+
+// A hole makes an open reservation stale if it has a page that was skipped, and changes nothing
+// else about it.
+spec fn only_went_stale(
+  before: Map<Int, Hold>,
+  after: Map<Int, Hold>,
+  file: FileId,
+  start: Int,
+  end: Int,
+) -> Bool {
+  every id, hold in before {
+    after.get(id) is some(now)
+      and identical(now, Hold { ..hold, is_stale: now.is_stale })
+      and now.is_stale
+        == (hold.is_stale
+          or (hold.file == file
+            and any page in start..end { hold.range.has(page) and not hold.counted.has(page) }))
+  }
 }
