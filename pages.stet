@@ -135,6 +135,8 @@ pub fn PageSet.add(edit self, range: PageRange) {
 pub fn PageSet.add_all(edit self, other: PageSet) {
   claim every page: Int { @has(page) == ((old self).has(page) or other.has(page)) }
 
+  claim old @size <= @size <= old @size + other.size
+
   ranges = other.ranges()
   for at, range in ranges {
     invariant every page: Int {

@@ -5,6 +5,8 @@
 
 pub module
 
+must only panic explicitly
+
 import ./pages { PageSet, count_pages }
 
 pub type Pages = pages.Pages
@@ -134,6 +136,17 @@ pub fn Pool.free(self) -> Pages {
 
 // Returns a file's reserved ranges in ascending order, with neighbors merged.
 pub fn Pool.ranges(self, file: FileId) -> List<PageRange> {
+  claim every range in result { range.start < range.end }
+  claim every j in 0..result.size {
+    every i in 0..j { result[i].end < result[j].start }
+  }
+
+  claim every page: Int {
+    @has(file, page) == any range in result { range.has(page) }
+  }
+
+  claim result.sum(range => range.size()) == @page_count(file)
+
   map = @maps.get(file) else return []
   map.ranges()
 }
@@ -146,7 +159,27 @@ pub fn Pool.is_reserved(self, file: FileId, page: Int) -> Bool {
 }
 
 pub fn Pool.report(self) -> Report {
-  files = @maps.keys().sorted().map(file => FileReport { file, ranges: @ranges(file) })
+  claim result.size == @size and result.charged == @charged and result.pending == @pending
+  claim result.free == @free() and result.surplus_returned == @surplus_returned
+  claim every entry in result.files { entry.ranges == @ranges(entry.file) }
+  claim every file, _ in @maps {
+    any entry in result.files { entry.file == file }
+  }
+
+  claim result.charged == result.files.sum(entry => entry.ranges.sum(range => range.size()))
+
+  spec ids = @maps.keys()
+  in_order = @maps.keys().sorted()
+  files = in_order.map(file => FileReport { file, ranges: @ranges(file) })
+  prove every at, file in ids { @page_count(file) == @maps.values()[at].size }
+  prove ids.sum(file => @page_count(file)) == @charged
+  proof permutation_sum(ids, in_order, file => @page_count(file))
+  prove every at, entry in files {
+    entry.ranges.sum(range => range.size()) == @page_count(in_order[at])
+  }
+
+  prove files.sum(entry => entry.ranges.sum(range => range.size()))
+    == in_order.sum(file => @page_count(file))
   Report {
     size: @size,
     charged: @charged,
@@ -205,7 +238,7 @@ pub fn Pool.prepare<E>(
   }
 
   reservation = Reservation { id: @next_id, file, range, counted: counted.size }
-  @pending += counted.size
+  @pending = @pending.checked_add(counted.size) else panic("the count fits in the free pages")
   @holds[@next_id] = Hold { file, range, counted, resident: proof_only(resident) }
   @next_id += 1
   reservation
@@ -258,9 +291,11 @@ pub fn Pool.commit(edit self, take reservation: Reservation) -> ignorable Receip
   size_before = map.size
   map.add_all(hold.counted)
   added = map.size - size_before
+  prove 0 <= added <= hold.counted.size
   @charged += added
   surplus = hold.counted.size - added
-  @surplus_returned += surplus
+  @surplus_returned =
+    @surplus_returned.checked_add(surplus) else panic("no pool lasts for 2^63 lookups")
   Receipt { added, surplus }
 }
 
@@ -325,6 +360,8 @@ fn Hold.relies_on_any(self, hole: PageRange) -> Bool {
 
 // Finishes a reservation, and frees the pages that were set aside for it.
 fn Pool.close(edit self, take reservation: Reservation) -> Hold {
+  claim @charged == old @charged and @pending == old @pending - result.counted.size
+
   Reservation { id, file, range, counted } = take reservation
   is_ours = @holds.get(id) is some(found)
     and found.file == file
@@ -418,6 +455,11 @@ fn Pool.first_gap(self, file: FileId, range: PageRange) -> PageRange? {
 // Whether the page is in the file's map.
 pub spec fn Pool.has(self, file: FileId, page: Int) -> Bool {
   @maps.get(file) is some(map) and map.has(page)
+}
+
+// How many pages are in the file's map.
+pub spec fn Pool.page_count(self, file: FileId) -> Int {
+  if @maps.get(file) is some(map) { map.size } else { 0 }
 }
 
 // Whether this is one of the pages that an open reservation counted.
