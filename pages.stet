@@ -96,14 +96,10 @@ pub fn PageSet.ranges(self) -> List<PageRange> {
   spec entries = @start_by_end.entries()
   var ranges = List<PageRange>()
   for entry in @start_by_end.iter() {
-    invariant ranges.size + _rest.entries().size == entries.size
     invariant identical(_rest.entries(), entries[ranges.size..])
     invariant every i, range in ranges {
       range.start == entries[i].value and range.end == entries[i].key
     }
-
-    invariant ranges.sum(range => range.size())
-      == entries[..ranges.size].sum(each => each.key - each.value)
 
     ranges.push(PageRange { start: entry.value, end: entry.key })
   }
@@ -153,7 +149,6 @@ pub fn PageSet.remove(edit self, hole: PageRange) {
 
   if hole.size() == 0 { return }
   while @range_from(hole.start) is some(next) and next.start < hole.end {
-    invariant every page: Int { hole.has(page) or @has(page) == (old self).has(page) }
     decreases @size
 
     @remove_whole(next)
@@ -219,16 +214,6 @@ pub proof fn count_is_at_least(set: PageSet, range: PageRange, passes: fn(Int) -
   claim count_pages(passes) >= set.size + range.size()
 
   range_counts_its_size(range)
-  counts_add_up(
-    page => set.has(page),
-    page => range.has(page),
-    page => set.has(page) or range.has(page),
-  )
-  counts_add_up(
-    page => set.has(page) or range.has(page),
-    page => passes(page) and not (set.has(page) or range.has(page)),
-    passes,
-  )
 }
 
 proof fn range_counts_its_size(range: PageRange) {

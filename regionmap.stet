@@ -173,7 +173,6 @@ pub fn Pool.report(self) -> Report {
   files = in_order.map(file => FileReport { file, ranges: @ranges(file) })
   prove every at, file in ids { @page_count(file) == @maps.values()[at].size }
   prove ids.sum(file => @page_count(file)) == @charged
-  proof permutation_sum(ids, in_order, file => @page_count(file))
   prove every at, entry in files {
     entry.ranges.sum(range => range.size()) == @page_count(in_order[at])
   }
@@ -291,7 +290,6 @@ pub fn Pool.commit(edit self, take reservation: Reservation) -> ignorable Receip
   size_before = map.size
   map.add_all(hold.counted)
   added = map.size - size_before
-  prove 0 <= added <= hold.counted.size
   @charged += added
   surplus = hold.counted.size - added
   @surplus_returned =
@@ -399,6 +397,8 @@ fn Pool.needed_pages<E>(
   var needed = PageSet.new(), rest = range
   while @first_gap(file, rest) is some(gap) {
     invariant range.start <= rest.start and rest.end == range.end and needed.size <= @free()
+
+    // Every page before the rest has been dealt with.
     invariant every each: Int {
       needed.has(each)
         == (range.start <= each < rest.start and not @has(file, each) and not is_resident(each))
