@@ -12,6 +12,11 @@ PageRange is Shown {
   fn text(self) -> Text { "{@start}..{@end}" }
 }
 
+// Makes a range from numbers that haven't been checked, or returns none if they aren't one.
+pub fn PageRange.of(start: Int, end: Int) -> PageRange? {
+  if 0 <= start <= end { PageRange { start, end } } else { none }
+}
+
 pub fn PageRange.size(self) -> Pages { @end - @start }
 
 pub fn PageRange.has(self, page: Int) -> Bool { @start <= page < @end }

@@ -6,6 +6,11 @@ fn set_of(ranges: [PageRange]) -> PageSet {
   set
 }
 
+test "a range may be empty, but not backward or negative" {
+  expect PageRange.of(0, 3) == range(0, 3) and PageRange.of(3, 3)?.size() == 0
+  expect PageRange.of(3, 2) is none and PageRange.of(-1, 2) is none
+}
+
 test "ranges that overlap or touch are merged" {
   set = set_of([range(8, 9), range(0, 2), range(4, 6), range(2, 5)])
   expect set.ranges() == [range(0, 6), range(8, 9)]
