@@ -199,12 +199,15 @@ fn PageSet.remove_whole(edit self, range: PageRange) {
   proof counts_add_up(page => @has(page), page => range.has(page), page => before.has(page))
 }
 
+// The rest is only for proofs, and is never compiled.
+
 // How many of all the possible pages pass a test.
 pub spec fn count_pages(passes: fn(Int) -> Bool) -> Int {
   range_list(0, Int.max_value()).count(passes)
 }
 
-pub proof fn counts_add_up(one: fn(Int) -> Bool, other: fn(Int) -> Bool, whole: fn(Int) -> Bool) {
+// If two tests split the pages that pass a third, their counts add up to its count.
+proof fn counts_add_up(one: fn(Int) -> Bool, other: fn(Int) -> Bool, whole: fn(Int) -> Bool) {
   require every page: Int { Int(one(page)) + Int(other(page)) == Int(whole(page)) }
   claim count_pages(one) + count_pages(other) == count_pages(whole)
 }

@@ -36,6 +36,7 @@ pub unique type Pool {
   claim @pending == @holds.values().sum(hold => hold.counted.size)
   claim @charged + @pending <= @size
   claim every id, _ in @holds { id < @next_id }
+  claim every pub method { @size == old @size }
 
   // A reservation that can still be committed has each page of its range provided for.
   claim every _, hold in @holds {
@@ -158,6 +159,7 @@ pub fn Pool.is_reserved(self, file: FileId, page: Int) -> Bool {
   @maps.get(file) is some(map) and map.range_from(page) is some(range) and range.has(page)
 }
 
+// Returns the pool's counts, and every file's ranges.
 pub fn Pool.report(self) -> Report {
   claim result.size == @size and result.charged == @charged and result.pending == @pending
   claim result.free == @free() and result.surplus_returned == @surplus_returned
@@ -168,9 +170,11 @@ pub fn Pool.report(self) -> Report {
 
   claim result.charged == result.files.sum(entry => entry.ranges.sum(range => range.size()))
 
-  spec ids = @maps.keys()
   in_order = @maps.keys().sorted()
   files = in_order.map(file => FileReport { file, ranges: @ranges(file) })
+
+  // The total is the same by map, by id, by sorted id and by reported range.
+  spec ids = @maps.keys()
   prove every at, file in ids { @page_count(file) == @maps.values()[at].size }
   prove ids.sum(file => @page_count(file)) == @charged
   prove every at, entry in files {
@@ -179,6 +183,7 @@ pub fn Pool.report(self) -> Report {
 
   prove files.sum(entry => entry.ranges.sum(range => range.size()))
     == in_order.sum(file => @page_count(file))
+
   Report {
     size: @size,
     charged: @charged,
@@ -229,6 +234,8 @@ pub fn Pool.prepare<E>(
   }
 
   counted = @needed_pages(file, range, is_resident)
+
+  // Whatever is neither counted nor reserved was skipped for being resident.
   spec resident = range_list(range.start, range.end)
     .filter(page => not counted.has(page) and not @has(file, page))
   prove every page in range.start..range.end {
@@ -255,6 +262,7 @@ pub fn Pool.commit(edit self, take reservation: Reservation) -> ignorable Receip
     identical(@maps, old @maps) and @surplus_returned == old @surplus_returned
   }
 
+  // The count is settled exactly: the overlap is refunded, and the rest is charged.
   claim if succeeds {
     result.surplus == overlap
       and result.added == (old reservation).counted - overlap
@@ -307,7 +315,7 @@ pub fn Pool.abort(edit self, take reservation: Reservation) {
 }
 
 // Gives back the file's reserved pages that lie in the hole, and returns how many there were. Call
-// it whenever you drop resident pages too, since an open reservation may be relying on them.
+// it even if the hole has only resident pages, since an open reservation may be relying on them.
 pub fn Pool.punch_hole(edit self, file: FileId, hole: PageRange) -> ignorable Pages {
   claim result == count_pages(page => hole.has(page) and (old self).has(file, page))
   claim @free() == (old self).free() + result and @pending == old @pending
@@ -472,10 +480,12 @@ pub spec fn Pool.found_resident(self, reservation: Reservation, page: Int) -> Bo
   @holds.get(reservation.id) is some(hold) and hold.resident.has(page)
 }
 
+// Whether a truncate or a hole has taken a page that an open reservation skipped.
 pub spec fn Pool.is_stale(self, reservation: Reservation) -> Bool {
   @holds.get(reservation.id) is some(hold) and hold.is_stale
 }
 
+// Every other open reservation is left as it was.
 spec fn same_holds_but(id: Int, before: Map<Int, Hold>, after: Map<Int, Hold>) -> Bool {
   every other: Int {
     other == id or identical(after.get(other), before.get(other))
