@@ -204,10 +204,13 @@ pub fn Pool.prepare<E>(
   is_resident: readonly fn(Int) -> Bool fails E,
 ) -> Reservation fails Exhausted | E {
   spec needed = count_pages(
-    page => range.has(page) and not (old self).has(file, page) and not is_resident(page)
+    page => range.has(page) and not (old self).has(file, page) and is_resident(page) returns false
   )
 
-  claim fails == (needed > (old self).free())
+  claim if every page in range.start..range.end { is_resident(page) returns _ } {
+    fails == (needed > (old self).free())
+  }
+
   claim if fails { identical(self, old self) }
   claim if succeeds {
     result.file == file
@@ -218,13 +221,14 @@ pub fn Pool.prepare<E>(
 
   claim if succeeds {
     every page: Int {
-      @counted(result, page) == (range.has(page) and not @has(file, page) and not is_resident(page))
+      @counted(result, page)
+        == (range.has(page) and not @has(file, page) and is_resident(page) returns false)
     }
   }
 
   claim if succeeds {
     not @is_stale(result) and every page: Int {
-      if @found_resident(result, page) { is_resident(page) }
+      if @found_resident(result, page) { is_resident(page) returns true }
     }
   }
 
@@ -393,13 +397,16 @@ fn Pool.needed_pages<E>(
   claim if succeeds { result.size <= @free() }
   claim if succeeds {
     every page: Int {
-      result.has(page) == (range.has(page) and not @has(file, page) and not is_resident(page))
+      result.has(page)
+          == (range.has(page) and not @has(file, page) and is_resident(page) returns false)
+        and (@has(file, page) or not range.has(page) or is_resident(page) returns _)
     }
   }
 
-  claim if fails {
-    count_pages(page => range.has(page) and not @has(file, page) and not is_resident(page))
-      > @free()
+  claim if fails and (every page in range.start..range.end { is_resident(page) returns _ }) {
+    count_pages(
+      page => range.has(page) and not @has(file, page) and is_resident(page) returns false
+    ) > @free()
   }
 
   var needed = PageSet.new(), rest = range
@@ -409,7 +416,14 @@ fn Pool.needed_pages<E>(
     // Every page before the rest has been dealt with.
     invariant every each: Int {
       needed.has(each)
-        == (range.start <= each < rest.start and not @has(file, each) and not is_resident(each))
+        == (range.start <= each < rest.start
+          and not @has(file, each)
+          and is_resident(each) returns false)
+    }
+
+    // An importer's lookup may fail or panic, but it hasn't so far.
+    invariant every each in range.start..rest.start {
+      @has(file, each) or is_resident(each) returns _
     }
 
     decreases rest.size()
@@ -419,10 +433,14 @@ fn Pool.needed_pages<E>(
       invariant gap.start <= run_start <= page and needed.size + page - run_start <= @free()
       invariant every each: Int {
         needed.has(each)
-          == (range.start <= each < run_start and not @has(file, each) and not is_resident(each))
+          == (range.start <= each < run_start
+            and not @has(file, each)
+            and is_resident(each) returns false)
       }
 
-      invariant every each in run_start..page { not is_resident(each) }
+      // The lookup has answered for each page so far, and none of the current run is resident.
+      invariant every each in gap.start..page { is_resident(each) returns _ }
+      invariant every each in run_start..page { is_resident(each) returns false }
 
       if is_resident(page) {
         needed.add(PageRange { start: run_start, end: page })
@@ -431,7 +449,7 @@ fn Pool.needed_pages<E>(
         proof pages.count_is_at_least(
           needed,
           PageRange { start: run_start, end: page + 1 },
-          each => range.has(each) and not @has(file, each) and not is_resident(each),
+          each => range.has(each) and not @has(file, each) and is_resident(each) returns false,
         )
         fail Exhausted { free: @free() }
       }
