@@ -13,3 +13,11 @@
 5. The pool never promises more pages than it has, and refuses a range only if it doesn't fit.
 6. A file's ranges never overlap.
 7. A truncate or a hole gives back exactly the reserved pages inside it, and touches no other file.
+
+## Other rules
+- Two open reservations that overlap are each charged in full until one is committed, so a nearly full pool can refuse the second.
+- A commit that a hole has made stale stays stale, even if the pages are reserved again first. Its charge stays pending until it's committed or aborted.
+- A truncate or a hole doesn't cancel the pages that an open reservation counted. Its commit still adds them, even past the new size, so abort a file's open reservations when you delete it.
+- Ranges that touch are merged. An empty range reserves nothing, and an empty hole gives nothing back.
+- A report lists files in order of id, and leaves out those with no reserved page.
+- `surplus_returned` counts only what commits refunded for overlap, and not aborts, refused commits or holes.
