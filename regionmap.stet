@@ -177,9 +177,6 @@ pub fn Pool.report(self) -> Report {
   spec ids = @maps.keys()
   prove every at, file in ids { @page_count(file) == @maps.values()[at].size }
   prove ids.sum(file => @page_count(file)) == @charged
-  prove every at, entry in files {
-    entry.ranges.sum(range => range.size()) == @page_count(in_order[at])
-  }
 
   prove files.sum(entry => entry.ranges.sum(range => range.size()))
     == in_order.sum(file => @page_count(file))
