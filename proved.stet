@@ -1,6 +1,6 @@
 // This file is only here for its proofs, and the package's users can't import it.
 
-import ./regionmap { FileId, PageRange, Pool, Reservation }
+import ./regionmap { FileId, PageRange, Pages, Pool, Reservation }
 
 pub data Unreadable {}
 
@@ -17,4 +17,49 @@ pub fn prepare_with(
     if unreadable.has(page) { fail Unreadable {} }
     resident.has(page)
   })
+}
+
+// The number in a commit or an abort picks one of the open reservations.
+pub type Call =
+  | prepare(FileId, PageRange, Set<Int>, Set<Int>)
+  | commit(Int)
+  | abort(Int)
+  | punch_hole(FileId, PageRange)
+  | truncate(FileId, Pages)
+
+// Makes any calls at all on a new pool, and returns it with the reservations that are still open.
+// It accepts each of its own reservations, whatever calls came in between.
+pub fn make_any_calls(size: Pages, calls: [Call]) -> (Pool, List<Reservation>) {
+  claim regionmap.wrong_pool never called
+
+  // No charge outlives its reservation.
+  claim result.0.pending == result.1.sum(reservation => reservation.counted)
+
+  var pool = Pool.new(size), open = List<Reservation>()
+  for call in calls {
+    invariant every reservation in open { pool.is_open(reservation) }
+    invariant every j in 0..open.size {
+      every i in 0..j { open[i].serial() != open[j].serial() }
+    }
+
+    invariant pool.pending == open.sum(reservation => reservation.counted)
+
+    match call {
+      :prepare(file, range, resident, unreadable) => {
+        reservation = prepare_with(edit pool, file, range, resident, unreadable) catch _ {
+          continue
+        }
+
+        open.push(reservation)
+      }
+      :commit(at) => if 0 <= at < open.size {
+        _ = pool.commit(open.remove(at)) catch _ {}
+      }
+      :abort(at) => if 0 <= at < open.size { pool.abort(open.remove(at)) }
+      :punch_hole(file, hole) => pool.punch_hole(file, hole)
+      :truncate(file, new_size) => pool.truncate(file, new_size)
+    }
+  }
+
+  (pool, open)
 }

@@ -38,6 +38,9 @@ pub unique type Pool {
   claim every id, _ in @holds { id < @next_id }
   claim every pub method { @size == old @size }
 
+  // Only a commit or an abort ends a reservation, and each says that it ends just its own.
+  claim every pub method except [commit, abort] { still_open(old @holds, @holds) }
+
   // A reservation that can still be committed has each page of its range provided for.
   claim every _, hold in @holds {
     every page in hold.range.start..hold.range.end {
@@ -230,6 +233,7 @@ pub fn Pool.prepare<E>(
   }
 
   claim identical(@maps, old @maps)
+  claim if succeeds { @is_open(result) }
   claim if succeeds {
     not (old @holds).has(result.id) and same_holds_but(result.id, old @holds, @holds)
   }
@@ -247,7 +251,7 @@ pub fn Pool.prepare<E>(
   reservation = Reservation { id: @next_id, file, range, counted: counted.size }
   @pending = @pending.checked_add(counted.size) else panic("the count fits in the free pages")
   @holds[@next_id] = Hold { file, range, counted, resident: proof_only(resident) }
-  @next_id += 1
+  @next_id = @next_id.checked_add(1) else counter_is_full()
   reservation
 }
 
@@ -291,6 +295,10 @@ pub fn Pool.commit(edit self, take reservation: Reservation) -> ignorable Receip
   claim fails == (old self).is_stale(old reservation)
   claim same_holds_but((old reservation).id, old @holds, @holds)
 
+  // It accepts any reservation that's open in this pool, and no other.
+  claim before wrong_pool() { not (old self).is_open(old reservation) }
+  claim (old self).is_open(old reservation)
+
   hold = @close(reservation)
   if hold.is_stale { fail Stale { file: hold.file, range: hold.range } }
   if hold.counted.size == 0 { return Receipt { added: 0, surplus: 0 } }
@@ -301,8 +309,7 @@ pub fn Pool.commit(edit self, take reservation: Reservation) -> ignorable Receip
   added = map.size - size_before
   @charged += added
   surplus = hold.counted.size - added
-  @surplus_returned =
-    @surplus_returned.checked_add(surplus) else panic("no pool lasts for 2^63 lookups")
+  @surplus_returned = @surplus_returned.checked_add(surplus) else counter_is_full()
   Receipt { added, surplus }
 }
 
@@ -311,6 +318,11 @@ pub fn Pool.abort(edit self, take reservation: Reservation) {
   claim @free() == (old self).free() + (old reservation).counted
   claim identical(@maps, old @maps)
   claim same_holds_but((old reservation).id, old @holds, @holds)
+
+  // It accepts any reservation that's open in this pool, and no other.
+  claim before wrong_pool() { not (old self).is_open(old reservation) }
+  claim (old self).is_open(old reservation)
+  claim never panics except [wrong_pool]
 
   _ = @close(reservation)
 }
@@ -374,14 +386,19 @@ fn Pool.close(edit self, take reservation: Reservation) -> Hold {
     and found.file == file
     and found.range == range
     and found.counted.size == counted
-  if not is_ours {
-    panic("a reservation has to go back to the pool that prepared it")
-  }
+  if not is_ours { wrong_pool() }
 
   hold = @holds.swap_remove(id) else panic("the hold was just found")
   @pending -= counted
   hold
 }
+
+// These panics have functions of their own so that claims can name them.
+fn wrong_pool() -> never {
+  panic("a reservation has to go back to the pool that prepared it")
+}
+
+fn counter_is_full() -> never { panic("no pool lasts for 2^63 prepares or lookups") }
 
 // Returns the range's pages that are neither reserved nor resident. It gives up at the first one
 // that doesn't fit, so that a vast range is refused without a lookup for each of its pages.
@@ -485,6 +502,17 @@ pub spec fn Pool.page_count(self, file: FileId) -> Int {
   if @maps.get(file) is some(map) { map.size } else { 0 }
 }
 
+// Whether the pool is waiting for this reservation to be committed or aborted.
+pub spec fn Pool.is_open(self, reservation: Reservation) -> Bool {
+  @holds.get(reservation.id) is some(hold)
+    and hold.file == reservation.file
+    and hold.range == reservation.range
+    and hold.counted.size == reservation.counted
+}
+
+// Tells a pool's reservations apart.
+internal spec fn Reservation.serial(self) -> Int { @id }
+
 // Whether this is one of the pages that an open reservation counted.
 pub spec fn Pool.counted(self, reservation: Reservation, page: Int) -> Bool {
   @holds.get(reservation.id) is some(hold) and hold.counted.has(page)
@@ -498,6 +526,13 @@ pub spec fn Pool.found_resident(self, reservation: Reservation, page: Int) -> Bo
 // Whether a truncate or a hole has taken a page that an open reservation skipped.
 pub spec fn Pool.is_stale(self, reservation: Reservation) -> Bool {
   @holds.get(reservation.id) is some(hold) and hold.is_stale
+}
+
+// Every open reservation stays open, and can at most have gone stale.
+spec fn still_open(before: Map<Int, Hold>, after: Map<Int, Hold>) -> Bool {
+  every id, hold in before {
+    after.get(id) is some(now) and identical(now, Hold { ..hold, is_stale: now.is_stale })
+  }
 }
 
 // Every other open reservation is left as it was.

@@ -202,3 +202,19 @@ test "another pool's reservation isn't taken for one with the same number" {
   sim.allow_panics(1)
   expect tasks.isolated(commit_to_the_wrong_pool) fails tasks.StopReport { reason: :panic, .. }
 }
+
+// `ours` and `theirs` are alike in all but their pool.
+fn mix_up_twins(then_return_ours: Bool) -> Int {
+  var pool = Pool.new(10), other = Pool.new(10)
+  ours = pool.must_prepare(heap, 0, 2)
+  _ = pool.must_commit(other.must_prepare(heap, 0, 2))
+  if then_return_ours { pool.abort(ours) } else { other.abort(ours) }
+  pool.free()
+}
+
+test "another pool's reservation that's just like an open one takes its place, and pays once" {
+  expect mix_up_twins(false) == 8
+
+  sim.allow_panics(1)
+  expect tasks.isolated(() => mix_up_twins(true)) fails tasks.StopReport { reason: :panic, .. }
+}
