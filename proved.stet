@@ -19,9 +19,23 @@ pub fn prepare_with(
   })
 }
 
+// Nothing is known about this port's answers.
+pub port Residency {
+  has(page: Int) readonly within forever -> yes | no
+}
+
+// This stands for every other lookup: one that may wait, fail, or change its answer at any time.
+pub fn prepare_while_pages_move(edit pool: Pool, file: FileId, range: PageRange) -> Reservation {
+  pool.prepare(file, range, page => match Residency.has(page) {
+    :yes => true
+    :no => false
+    else => fail Unreadable {}
+  })
+}
+
 // The number in a commit or an abort picks one of the open reservations.
 pub type Call =
-  | prepare(FileId, PageRange, Set<Int>, Set<Int>)
+  | prepare(FileId, PageRange)
   | commit(Int)
   | abort(Int)
   | punch_hole(FileId, PageRange)
@@ -45,11 +59,8 @@ pub fn make_any_calls(size: Pages, calls: [Call]) -> (Pool, List<Reservation>) {
     invariant pool.pending == open.sum(reservation => reservation.counted)
 
     match call {
-      :prepare(file, range, resident, unreadable) => {
-        reservation = prepare_with(edit pool, file, range, resident, unreadable) catch _ {
-          continue
-        }
-
+      :prepare(file, range) => {
+        reservation = prepare_while_pages_move(edit pool, file, range) catch _ { continue }
         open.push(reservation)
       }
       :commit(at) => if 0 <= at < open.size {

@@ -44,7 +44,10 @@ pub unique type Pool {
   // A reservation that can still be committed has each page of its range provided for.
   claim every _, hold in @holds {
     every page in hold.range.start..hold.range.end {
-      hold.is_stale or hold.counted.has(page) or hold.resident.has(page) or @has(hold.file, page)
+      hold.is_stale
+        or hold.counted.has(page)
+        or hold.answers.get(page) == true
+        or @has(hold.file, page)
     }
   }
 
@@ -65,10 +68,11 @@ type Hold {
   range: PageRange,
   counted: PageSet,
   is_stale: Bool = false,
-
-  // The pages that were skipped only because they were resident.
-  resident: ProofOnly<List<Int>>,
+  answers: Answers,
 }
+
+// What a prepare's lookup said about each page that it was asked about. Only proofs have this.
+type Answers = ProofOnly<SpecMap<Int, Bool>>
 
 // How a commit settled its reservation's count, which is the sum of the two.
 pub data Receipt {
@@ -232,25 +236,34 @@ pub fn Pool.prepare<E>(
     }
   }
 
+  // The claims that call the lookup only cover one that always gives the same answer for a page.
+  // These cover any lookup. It's asked about just the unreserved pages, and its answers decide.
+  claim if succeeds {
+    every page: Int {
+      (@answer(result, page) is not none) == (range.has(page) and not @has(file, page))
+        and @counted(result, page) == (@answer(result, page) == false)
+    }
+  }
+
+  claim if succeeds {
+    result.file == file
+      and result.range == range
+      and result.counted == count_pages(page => @counted(result, page))
+      and @pending == old @pending + result.counted
+      and not @is_stale(result)
+  }
+
   claim identical(@maps, old @maps)
   claim if succeeds { @is_open(result) }
   claim if succeeds {
     not (old @holds).has(result.id) and same_holds_but(result.id, old @holds, @holds)
   }
 
-  counted = @needed_pages(file, range, is_resident)
-
-  // Whatever is neither counted nor reserved was skipped for being resident.
-  spec resident = range_list(range.start, range.end)
-    .filter(page => not counted.has(page) and not @has(file, page))
-  prove every page in range.start..range.end {
-    range_list(range.start, range.end)[page - range.start] == page
-      and (counted.has(page) or @has(file, page) or resident.has(page))
-  }
-
+  var answers: Answers = proof_only(SpecMap())
+  counted = @needed_pages(file, range, is_resident, edit answers)
   reservation = Reservation { id: @next_id, file, range, counted: counted.size }
   @pending = @pending.checked_add(counted.size) else panic("the count fits in the free pages")
-  @holds[@next_id] = Hold { file, range, counted, resident: proof_only(resident) }
+  @holds[@next_id] = Hold { file, range, counted, answers }
   @next_id = @next_id.checked_add(1) else counter_is_full()
   reservation
 }
@@ -407,7 +420,9 @@ fn Pool.needed_pages<E>(
   file: FileId,
   range: PageRange,
   is_resident: readonly fn(Int) -> Bool fails E,
+  edit answers: Answers,
 ) -> PageSet fails Exhausted | E {
+  proved require every page: Int { not answers.has(page) }
   claim if succeeds { result.size <= @free() }
   claim if succeeds {
     every page: Int {
@@ -422,6 +437,16 @@ fn Pool.needed_pages<E>(
       page => range.has(page) and not @has(file, page) and is_resident(page) returns false
     ) > @free()
   }
+
+  // The same for any lookup, by the answers that it gave.
+  claim if succeeds {
+    every page: Int {
+      answers.has(page) == (range.has(page) and not @has(file, page))
+        and result.has(page) == (answers.get(page) == false)
+    }
+  }
+
+  claim if fails Exhausted(_) { count_pages(page => answers.get(page) == false) > @free() }
 
   var needed = PageSet.new(), rest = range
   while @first_gap(file, rest) is some(gap) {
@@ -440,6 +465,11 @@ fn Pool.needed_pages<E>(
       @has(file, each) or is_resident(each) returns _
     }
 
+    invariant every each: Int {
+      answers.has(each) == (range.start <= each < rest.start and not @has(file, each))
+        and needed.has(each) == (answers.get(each) == false)
+    }
+
     decreases rest.size()
 
     var run_start = gap.start
@@ -456,7 +486,13 @@ fn Pool.needed_pages<E>(
       invariant every each in gap.start..page { is_resident(each) returns _ }
       invariant every each in run_start..page { is_resident(each) returns false }
 
-      if is_resident(page) {
+      invariant every each: Int {
+        answers.has(each) == (range.start <= each < page and not @has(file, each))
+          and (needed.has(each) or run_start <= each < page) == (answers.get(each) == false)
+          and not (needed.has(each) and each >= run_start)
+      }
+
+      if ask(is_resident, page, edit answers) {
         needed.add(PageRange { start: run_start, end: page })
         run_start = page + 1
       } else if page - run_start >= @free() - needed.size {
@@ -464,6 +500,11 @@ fn Pool.needed_pages<E>(
           needed,
           PageRange { start: run_start, end: page + 1 },
           each => range.has(each) and not @has(file, each) and is_resident(each) returns false,
+        )
+        proof pages.count_is_at_least(
+          needed,
+          PageRange { start: run_start, end: page + 1 },
+          each => answers.get(each) == false,
         )
         fail Exhausted { free: @free() }
       }
@@ -474,6 +515,17 @@ fn Pool.needed_pages<E>(
   }
 
   needed
+}
+
+// Asks the lookup about a page, and notes its answer for the proofs. No page is asked about twice,
+// since the second answer could differ.
+fn ask<E>(is_resident: readonly fn(Int) -> Bool fails E, page: Int, edit answers: Answers) -> Bool
+    fails E {
+  proved require not answers.has(page)
+
+  answer = is_resident(page)
+  answers = proof_only(answers.with_entry(page, answer))
+  answer
 }
 
 // Returns the first run of pages in the range that aren't in the file's map.
@@ -520,7 +572,12 @@ pub spec fn Pool.counted(self, reservation: Reservation, page: Int) -> Bool {
 
 // Whether an open reservation skipped this page only because it was resident.
 pub spec fn Pool.found_resident(self, reservation: Reservation, page: Int) -> Bool {
-  @holds.get(reservation.id) is some(hold) and hold.resident.has(page)
+  @answer(reservation, page) == true
+}
+
+// What the lookup said about this page when an open reservation was prepared, if it was asked.
+pub spec fn Pool.answer(self, reservation: Reservation, page: Int) -> Bool? {
+  if @holds.get(reservation.id) is some(hold) { hold.answers.get(page) } else { none }
 }
 
 // Whether a truncate or a hole has taken a page that an open reservation skipped.
