@@ -13,6 +13,8 @@ pub fn prepare_with(
   resident: Set<Int>,
   unreadable: Set<Int>,
 ) -> Reservation {
+  claim terminates
+
   pool.prepare(file, range, page => {
     if unreadable.has(page) { fail Unreadable {} }
     resident.has(page)

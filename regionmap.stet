@@ -154,6 +154,8 @@ pub fn Pool.ranges(self, file: FileId) -> List<PageRange> {
   }
 
   claim result.sum(range => range.size()) == @page_count(file)
+  claim never panics
+  claim terminates
 
   map = @maps.get(file) else return []
   map.ranges()
@@ -162,6 +164,8 @@ pub fn Pool.ranges(self, file: FileId) -> List<PageRange> {
 // Whether the page is in the file's map.
 pub fn Pool.is_reserved(self, file: FileId, page: Int) -> Bool {
   claim result == @has(file, page)
+  claim never panics
+  claim terminates
 
   @maps.get(file) is some(map) and map.range_from(page) is some(range) and range.has(page)
 }
@@ -176,6 +180,8 @@ pub fn Pool.report(self) -> Report {
   }
 
   claim result.charged == result.files.sum(entry => entry.ranges.sum(range => range.size()))
+  claim never panics
+  claim terminates
 
   in_order = @maps.keys().sorted()
   files = in_order.map(file => FileReport { file, ranges: @ranges(file) })
@@ -262,6 +268,9 @@ pub fn Pool.prepare<E>(
   var answers: Answers = proof_only(SpecMap())
   counted = @needed_pages(file, range, is_resident, edit answers)
   reservation = Reservation { id: @next_id, file, range, counted: counted.size }
+
+  // This rules out the panic below. A plain sum won't do, as a generic's guards can't use claims.
+  prove @pending + counted.size <= @size
   @pending = @pending.checked_add(counted.size) else panic("the count fits in the free pages")
   @holds[@next_id] = Hold { file, range, counted, answers }
   @next_id = @next_id.checked_add(1) else counter_is_full()
@@ -311,6 +320,7 @@ pub fn Pool.commit(edit self, take reservation: Reservation) -> ignorable Receip
   // It accepts any reservation that's open in this pool, and no other.
   claim before wrong_pool() { not (old self).is_open(old reservation) }
   claim (old self).is_open(old reservation)
+  claim terminates
 
   hold = @close(reservation)
   if hold.is_stale { fail Stale { file: hold.file, range: hold.range } }
@@ -336,6 +346,7 @@ pub fn Pool.abort(edit self, take reservation: Reservation) {
   claim before wrong_pool() { not (old self).is_open(old reservation) }
   claim (old self).is_open(old reservation)
   claim never panics except [wrong_pool]
+  claim terminates
 
   _ = @close(reservation)
 }
@@ -352,6 +363,7 @@ pub fn Pool.punch_hole(edit self, file: FileId, hole: PageRange) -> ignorable Pa
   }
 
   claim only_went_stale(old @holds, @holds, file, hole.start, hole.end)
+  claim terminates
 
   for _, edit hold in @holds {
     if hold.file == file and hold.relies_on_any(hole) { hold.is_stale = true }
@@ -379,6 +391,7 @@ pub fn Pool.truncate(edit self, file: FileId, new_size: Pages) -> ignorable Page
   }
 
   claim only_went_stale(old @holds, @holds, file, new_size, Int.max_value())
+  claim terminates
 
   @punch_hole(file, PageRange { start: new_size, end: Int.max_value() })
 }
@@ -401,7 +414,7 @@ fn Pool.close(edit self, take reservation: Reservation) -> Hold {
     and found.counted.size == counted
   if not is_ours { wrong_pool() }
 
-  hold = @holds.swap_remove(id) else panic("the hold was just found")
+  hold = @holds.swap_remove(id) else wrong_pool()
   @pending -= counted
   hold
 }
@@ -454,20 +467,13 @@ fn Pool.needed_pages<E>(
 
     // Every page before the rest has been dealt with.
     invariant every each: Int {
-      needed.has(each)
-        == (range.start <= each < rest.start
-          and not @has(file, each)
-          and is_resident(each) returns false)
-    }
-
-    // An importer's lookup may fail or panic, but it hasn't so far.
-    invariant every each in range.start..rest.start {
-      @has(file, each) or is_resident(each) returns _
-    }
-
-    invariant every each: Int {
       answers.has(each) == (range.start <= each < rest.start and not @has(file, each))
         and needed.has(each) == (answers.get(each) == false)
+    }
+
+    // This one is left out of the proofs for a lookup whose answers may change.
+    invariant every each: Int {
+      if answers.get(each) is some(answer) { is_resident(each) returns again and again == answer }
     }
 
     decreases rest.size()
@@ -476,20 +482,13 @@ fn Pool.needed_pages<E>(
     for page in gap.start..gap.end {
       invariant gap.start <= run_start <= page and needed.size + page - run_start <= @free()
       invariant every each: Int {
-        needed.has(each)
-          == (range.start <= each < run_start
-            and not @has(file, each)
-            and is_resident(each) returns false)
-      }
-
-      // The lookup has answered for each page so far, and none of the current run is resident.
-      invariant every each in gap.start..page { is_resident(each) returns _ }
-      invariant every each in run_start..page { is_resident(each) returns false }
-
-      invariant every each: Int {
         answers.has(each) == (range.start <= each < page and not @has(file, each))
           and (needed.has(each) or run_start <= each < page) == (answers.get(each) == false)
           and not (needed.has(each) and each >= run_start)
+      }
+
+      invariant every each: Int {
+        if answers.get(each) is some(answer) { is_resident(each) returns again and again == answer }
       }
 
       if ask(is_resident, page, edit answers) {
