@@ -14,15 +14,28 @@ PageRange is Shown {
 
 // Makes a range from numbers that haven't been checked, or returns none if they aren't one.
 pub fn PageRange.of(start: Int, end: Int) -> PageRange? {
+  claim (result is none) == (start < 0 or end < start)
+  claim if result is some(range) { range.start == start and range.end == end }
+
   if 0 <= start <= end { PageRange { start, end } } else { none }
 }
 
-pub fn PageRange.size(self) -> Pages { @end - @start }
+pub fn PageRange.size(self) -> Pages {
+  claim @start + result == @end
 
-pub fn PageRange.has(self, page: Int) -> Bool { @start <= page < @end }
+  @end - @start
+}
+
+pub fn PageRange.has(self, page: Int) -> Bool {
+  claim result == (page >= @start and page < @end)
+
+  @start <= page < @end
+}
 
 // Returns the pages that are in both ranges, which may be none of them.
 pub fn PageRange.overlap(self, other: PageRange) -> PageRange {
+  claim every page: Int { result.has(page) == (@has(page) and other.has(page)) }
+
   start = max(@start, other.start)
   PageRange { start, end: max(start, min(@end, other.end)) }
 }

@@ -36,7 +36,9 @@ pub unique type Pool {
   claim @pending == @holds.values().sum(hold => hold.counted.size)
   claim @charged + @pending <= @size
   claim every id, _ in @holds { id < @next_id }
+  claim every _, map in @maps { map.size > 0 }
   claim every pub method { @size == old @size }
+  claim every pub method except [commit] { @surplus_returned == old @surplus_returned }
 
   // Only a commit or an abort ends a reservation, and each says that it ends just its own.
   claim every pub method except [commit, abort] { still_open(old @holds, @holds) }
@@ -130,7 +132,7 @@ Stale is Shown {
 }
 
 pub fn Pool.new(size: Pages) -> Pool {
-  claim result.size == size and result.free() == size
+  claim result.size == size and result.free() == size and result.surplus_returned == 0
 
   Pool { size }
 }
@@ -175,6 +177,11 @@ pub fn Pool.report(self) -> Report {
   claim result.size == @size and result.charged == @charged and result.pending == @pending
   claim result.free == @free() and result.surplus_returned == @surplus_returned
   claim every entry in result.files { entry.ranges == @ranges(entry.file) }
+  claim every entry in result.files { entry.ranges.size > 0 }
+  claim every j in 0..result.files.size {
+    every i in 0..j { result.files[i].file < result.files[j].file }
+  }
+
   claim every file, _ in @maps {
     any entry in result.files { entry.file == file }
   }
@@ -222,6 +229,7 @@ pub fn Pool.prepare<E>(
   }
 
   claim if fails { identical(self, old self) }
+  claim if fails Exhausted { free } { free == @free() }
   claim if succeeds {
     result.file == file
       and result.range == range
@@ -459,7 +467,9 @@ fn Pool.needed_pages<E>(
     }
   }
 
-  claim if fails Exhausted(_) { count_pages(page => answers.get(page) == false) > @free() }
+  claim if fails Exhausted { free } {
+    free == @free() and count_pages(page => answers.get(page) == false) > free
+  }
 
   var needed = PageSet.new(), rest = range
   while @first_gap(file, rest) is some(gap) {
