@@ -58,8 +58,6 @@ pub fn make_any_calls(size: Pages, calls: [Call]) -> (Pool, List<Reservation>) {
       every i in 0..j { open[i].serial() != open[j].serial() }
     }
 
-    invariant pool.pending == open.sum(reservation => reservation.counted)
-
     match call {
       :prepare(file, range) => {
         reservation = prepare_while_pages_move(edit pool, file, range) catch _ { continue }

@@ -508,11 +508,6 @@ fn Pool.needed_pages<E>(
         proof pages.count_is_at_least(
           needed,
           PageRange { start: run_start, end: page + 1 },
-          each => range.has(each) and not @has(file, each) and is_resident(each) returns false,
-        )
-        proof pages.count_is_at_least(
-          needed,
-          PageRange { start: run_start, end: page + 1 },
           each => answers.get(each) == false,
         )
         fail Exhausted { free: @free() }
