@@ -39,6 +39,7 @@ pub unique type Pool {
   claim every _, map in @maps { map.size > 0 }
   claim every pub method { @size == old @size }
   claim every pub method except [commit] { @surplus_returned == old @surplus_returned }
+  claim every pub method except [prepare, commit] { counter_is_full never called }
 
   // Only a commit or an abort ends a reservation, and each says that it ends just its own.
   claim every pub method except [commit, abort] { still_open(old @holds, @holds) }
@@ -273,6 +274,9 @@ pub fn Pool.prepare<E>(
     not (old @holds).has(result.id) and same_holds_but(result.id, old @holds, @holds)
   }
 
+  // It gives up only when the serial numbers have really run out.
+  claim before counter_is_full() { old @next_id == Int.max_value() }
+
   var answers: Answers = proof_only(SpecMap())
   counted = @needed_pages(file, range, is_resident, edit answers)
   reservation = Reservation { id: @next_id, file, range, counted: counted.size }
@@ -328,6 +332,9 @@ pub fn Pool.commit(edit self, take reservation: Reservation) -> ignorable Receip
   // It accepts any reservation that's open in this pool, and no other.
   claim before wrong_pool() { not (old self).is_open(old reservation) }
   claim (old self).is_open(old reservation)
+
+  // It gives up only when the total surplus really won't fit in an Int.
+  claim before counter_is_full() { old @surplus_returned + overlap > Int.max_value() }
   claim terminates
 
   hold = @close(reservation)
