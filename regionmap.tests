@@ -218,3 +218,12 @@ test "another pool's reservation that's just like an open one takes its place, a
   sim.allow_panics(1)
   expect tasks.isolated(() => mix_up_twins(true)) fails tasks.StopReport { reason: :panic, .. }
 }
+
+test "two pools' like reservations can be swapped, and each pool then finishes its own" {
+  var pool = Pool.new(10), other = Pool.new(10)
+  ours = pool.must_prepare(heap, 0, 2)
+  theirs = other.must_prepare(heap, 0, 2)
+  expect other.must_commit(ours) == Receipt { added: 2, surplus: 0 }
+  pool.abort(theirs)
+  expect pool.counts() == (0, 0, 10) and other.counts() == (2, 0, 8)
+}
