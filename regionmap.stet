@@ -394,7 +394,8 @@ pub fn Pool.punch_hole(edit self, file: FileId, hole: PageRange) -> ignorable Pa
 }
 
 // Gives back the file's reserved pages from `new_size` on, and returns how many there were. To
-// delete a file, truncate it to 0.
+// delete a file, finish its open reservations and then truncate it to 0, since a later commit
+// would still add its pages.
 pub fn Pool.truncate(edit self, file: FileId, new_size: Pages) -> ignorable Pages {
   claim result == count_pages(page => page >= new_size and (old self).has(file, page))
   claim @free() == (old self).free() + result and @pending == old @pending

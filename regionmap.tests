@@ -146,6 +146,15 @@ test "a hole in the pages that were counted, or elsewhere, doesn't stop a commit
   expect pool.ranges(heap) == [range(2, 8)]
 }
 
+test "a commit that follows a file's deletion still reserves its pages, until the next truncate" {
+  var pool = Pool.new(10)
+  reservation = pool.must_prepare(heap, 0, 10)
+  released = pool.truncate(heap, 0)
+  expect pool.commit(reservation) == Receipt { added: 10, surplus: 0 }
+  expect released == 0 and pool.counts() == (10, 0, 0)
+  expect pool.truncate(heap, 0) == 10
+}
+
 test "a report has each file's ranges, the pool's counts and the surplus so far" {
   var pool = Pool.new(30)
   pool.reserve(index, 0, 2)
