@@ -3,6 +3,7 @@ import tasks
 
 const heap = FileId(1)
 const index = FileId(2)
+const orders = FileId(7)
 
 fn range(start: Pages, end: Pages) -> PageRange { PageRange { start, end } }
 
@@ -140,19 +141,88 @@ test "a hole in the pages that were counted, or elsewhere, doesn't stop a commit
   pool.reserve(heap, 0, 4)
   reservation = pool.must_prepare(heap, 2, 8)
   pool.punch_hole(heap, range(0, 2))
-  pool.truncate(heap, 4)
+  pool.punch_hole(heap, range(4, Int.max_value()))
   pool.truncate(index, 0)
   expect pool.commit(reservation) == Receipt { added: 4, surplus: 0 }
   expect pool.ranges(heap) == [range(2, 8)]
 }
 
-test "a commit that follows a file's deletion still reserves its pages, until the next truncate" {
-  var pool = Pool.new(10)
-  reservation = pool.must_prepare(heap, 0, 10)
-  released = pool.truncate(heap, 0)
+test "a commit that follows a file's deletion is refused, and the whole charge goes back" {
+  var pool = Pool.new(100)
+  reservation = pool.must_prepare(orders, 0, 40)
+  expect pool.truncate(orders, 0) == 0
+  expect pool.counts() == (0, 40, 60)
+
+  expect pool.commit(reservation) fails Stale { file: orders, range: range(0, 40) }
+  expect "{pool.report()}" == "pool of 100: 0 charged, 0 pending, 100 free, 0 surplus returned"
+}
+
+test "a truncate that takes a range's last page stops its commit from adding any" {
+  var pool = Pool.new(100)
+  pool.reserve(orders, 0, 4)
+  reservation = pool.must_prepare(orders, 4, 10)
+  expect pool.truncate(orders, 9) == 0
+  expect pool.commit(reservation) fails Stale { file: orders, range: range(4, 10) }
+  expect pool.ranges(orders) == [range(0, 4)] and pool.free() == 96
+
+  shorter = pool.must_prepare(orders, 4, 9)
+  expect shorter.counted == 5
+  pool.commit(shorter)
+  expect pool.ranges(orders) == [range(0, 9)] and pool.free() == 91
+}
+
+test "a range that's prepared after a truncate commits, and the one from before stays stale" {
+  var pool = Pool.new(100)
+  before = pool.must_prepare(orders, 0, 10)
+  pool.truncate(orders, 0)
+  after = pool.must_prepare(orders, 0, 10)
+  expect pool.must_commit(after) == Receipt { added: 10, surplus: 0 }
+  expect pool.commit(before) fails Stale { file: orders, range: range(0, 10) }
+  expect "{pool.report()}" == """
+    pool of 100: 10 charged, 0 pending, 90 free, 0 surplus returned
+    file 7: 0..10
+    """
+}
+
+test "a truncate spares a range that ends by the new size, an empty range and other files" {
+  var pool = Pool.new(100)
+  below = pool.must_prepare(orders, 0, 10)
+  elsewhere = pool.must_prepare(FileId(8), 0, 20)
+  empty = pool.must_prepare(orders, 15, 15)
+  pool.truncate(orders, 10)
+  expect pool.must_commit(below) == Receipt { added: 10, surplus: 0 }
+  expect pool.must_commit(elsewhere) == Receipt { added: 20, surplus: 0 }
+  expect pool.must_commit(empty) == Receipt { added: 0, surplus: 0 }
+}
+
+test "a truncate reaches a reservation of the last page that there is" {
+  last = Int.max_value() - 1
+  var pool = Pool.new(100)
+  cut = pool.must_prepare(orders, last, last + 1)
+  spared = pool.must_prepare(heap, last, last + 1)
+  pool.truncate(orders, last)
+  pool.truncate(heap, last + 1)
+  expect pool.must_commit(spared) == Receipt { added: 1, surplus: 0 }
+  expect pool.commit(cut) fails Stale { .. }
+}
+
+test "a hole in the pages that were counted doesn't stop a commit, however far it reaches" {
+  var pool = Pool.new(100)
+  reservation = pool.must_prepare(orders, 0, 10)
+  expect pool.punch_hole(orders, range(3, each(5, Int.max_value()))) == 0
   expect pool.commit(reservation) == Receipt { added: 10, surplus: 0 }
-  expect released == 0 and pool.counts() == (10, 0, 0)
-  expect pool.truncate(heap, 0) == 10
+}
+
+test "a truncated file's reservation keeps its charge until it's finished" {
+  var pool = Pool.new(10)
+  stale = pool.must_prepare(orders, 0, 10)
+  pool.truncate(orders, 0)
+  expect pool.reserve(FileId(8), 0, 1) fails Exhausted { free: 0 }
+
+  pool.abort(stale)
+  next = pool.must_prepare(FileId(8), 0, 1)
+  expect next.counted == 1
+  pool.abort(next)
 }
 
 test "a report has each file's ranges, the pool's counts and the surplus so far" {
