@@ -58,19 +58,55 @@ pub fn make_any_calls(size: Pages, calls: [Call]) -> (Pool, List<Reservation>) {
       every i in 0..j { open[i].serial() != open[j].serial() }
     }
 
-    match call {
-      :prepare(file, range) => {
-        reservation = prepare_while_pages_move(edit pool, file, range) catch _ { continue }
-        open.push(reservation)
-      }
-      :commit(at) => if 0 <= at < open.size {
-        _ = pool.commit(open.remove(at)) catch _ {}
-      }
-      :abort(at) => if 0 <= at < open.size { pool.abort(open.remove(at)) }
-      :punch_hole(file, hole) => pool.punch_hole(file, hole)
-      :truncate(file, new_size) => pool.truncate(file, new_size)
-    }
+    make_call(edit pool, edit open, call)
   }
 
   (pool, open)
+}
+
+// Truncates a file, makes any calls at all, and only then commits `early`, which was open from the
+// start. Returns whether that commit put the page into the file's map.
+pub fn late_commit_adds(
+  edit pool: Pool,
+  take early: Reservation,
+  edit others: List<Reservation>,
+  file: FileId,
+  new_size: Pages,
+  calls: [Call],
+  page: Int,
+) -> Bool {
+  proved require pool.is_open(early)
+  proved require every other in others { other.serial() != early.serial() }
+
+  // A truncated file never gets its pages back from a reservation that was prepared before.
+  claim if result { page < new_size }
+
+  pool.truncate(file, new_size)
+  for call in calls {
+    invariant pool.is_open(early) and every other in others { other.serial() != early.serial() }
+    invariant if early.file == file and pool.counted(early, page) and not pool.is_stale(early) {
+      page < new_size
+    }
+
+    make_call(edit pool, edit others, call)
+  }
+
+  was_reserved = pool.is_reserved(file, page)
+  _ = pool.commit(early) catch _ {}
+  pool.is_reserved(file, page) and not was_reserved
+}
+
+fn make_call(edit pool: Pool, edit open: List<Reservation>, call: Call) {
+  match call {
+    :prepare(file, range) => {
+      reservation = prepare_while_pages_move(edit pool, file, range) catch _ { return }
+      open.push(reservation)
+    }
+    :commit(at) => if 0 <= at < open.size {
+      _ = pool.commit(open.remove(at)) catch _ {}
+    }
+    :abort(at) => if 0 <= at < open.size { pool.abort(open.remove(at)) }
+    :punch_hole(file, hole) => pool.punch_hole(file, hole)
+    :truncate(file, new_size) => pool.truncate(file, new_size)
+  }
 }

@@ -44,6 +44,13 @@ pub unique type Pool {
   // Only a commit or an abort ends a reservation, and each says that it ends just its own.
   claim every pub method except [commit, abort] { still_open(old @holds, @holds) }
 
+  // A reservation only counts pages of its own range.
+  claim every _, hold in @holds {
+    every page: Int {
+      if hold.counted.has(page) { hold.range.has(page) }
+    }
+  }
+
   // A reservation that can still be committed has each page of its range provided for.
   claim every _, hold in @holds {
     every page in hold.range.start..hold.range.end {
@@ -377,7 +384,12 @@ pub fn Pool.punch_hole(edit self, file: FileId, hole: PageRange) -> ignorable Pa
     }
   }
 
-  claim only_went_stale(old @holds, @holds, file, hole.start, hole.end)
+  // An open reservation goes stale just if the hole has a page that it skipped.
+  claim only_went_stale(old @holds, @holds, hold => {
+    hold.file == file
+      and any page in hole.start..hole.end { hold.range.has(page) and not hold.counted.has(page) }
+  })
+
   claim terminates
 
   for _, edit hold in @holds {
@@ -406,7 +418,11 @@ pub fn Pool.truncate(edit self, file: FileId, new_size: Pages) -> ignorable Page
     }
   }
 
-  claim only_went_stale(old @holds, @holds, file, new_size, Int.max_value())
+  // An open reservation goes stale just if its range has a page at or past the new size.
+  claim only_went_stale(old @holds, @holds, hold => {
+    hold.file == file and any page in hold.range.start..hold.range.end { page >= new_size }
+  })
+
   claim terminates
 
   @punch_hole(file, PageRange { start: new_size, end: Int.max_value() })
@@ -592,15 +608,17 @@ pub spec fn Pool.answer(self, reservation: Reservation, page: Int) -> Bool? {
   if @holds.get(reservation.id) is some(hold) { hold.answers.get(page) } else { none }
 }
 
-// Whether a truncate or a hole has taken a page that an open reservation skipped.
+// Whether a truncate has reached an open reservation's range, or a hole has taken a page that it
+// skipped.
 pub spec fn Pool.is_stale(self, reservation: Reservation) -> Bool {
   @holds.get(reservation.id) is some(hold) and hold.is_stale
 }
 
-// Every open reservation stays open, and can at most have gone stale.
+// Every open reservation stays open, and can at most have gone stale. A stale one stays stale.
 spec fn still_open(before: Map<Int, Hold>, after: Map<Int, Hold>) -> Bool {
   every id, hold in before {
-    after.get(id) is some(now) and identical(now, Hold { ..hold, is_stale: now.is_stale })
+    after.get(id) is some(now)
+      and identical(now, Hold { ..hold, is_stale: hold.is_stale or now.is_stale })
   }
 }
 
@@ -611,21 +629,15 @@ spec fn same_holds_but(id: Int, before: Map<Int, Hold>, after: Map<Int, Hold>) -
   }
 }
 
-// A hole makes an open reservation stale if it has a page that was skipped, and changes nothing
-// else about it.
+// The open reservations that pass the test go stale, and nothing else about any of them changes.
 spec fn only_went_stale(
   before: Map<Int, Hold>,
   after: Map<Int, Hold>,
-  file: FileId,
-  start: Int,
-  end: Int,
+  is_spoiled: fn(Hold) -> Bool,
 ) -> Bool {
   every id, hold in before {
     after.get(id) is some(now)
       and identical(now, Hold { ..hold, is_stale: now.is_stale })
-      and now.is_stale
-        == (hold.is_stale
-          or (hold.file == file
-            and any page in start..end { hold.range.has(page) and not hold.counted.has(page) }))
+      and now.is_stale == (hold.is_stale or is_spoiled(hold))
   }
 }

@@ -77,6 +77,16 @@ fn Model.punch(edit self, span: Span) -> Int {
   released
 }
 
+fn Model.truncate(edit self, file: File, new_size: Offset) -> Int {
+  for edit promise in @promises {
+    if promise.span.file == file and promise.span.pages().any(((_, page)) => page >= new_size) {
+      promise.is_broken = true
+    }
+  }
+
+  @punch(Span { file, from: new_size, to: page_count })
+}
+
 fn expect_same_state(pool: Pool, model: Model) {
   report = pool.report()
   var listed = List<Page>()
@@ -120,9 +130,8 @@ fn take_step(edit pool: Pool, edit open: List<Reservation>, edit model: Model, s
       model.promises.remove(at)
     }
     :punch(span) => expect pool.punch_hole(span.id(), span.range()) == model.punch(span)
-    :truncate(file, from) => {
-      tail = Span { file, from, to: page_count }
-      expect pool.truncate(tail.id(), from) == model.punch(tail)
+    :truncate(file, new_size) => {
+      expect pool.truncate(FileId(u64(file)), new_size) == model.truncate(file, new_size)
     }
     :load(file, page) => model.resident.add((file, page))
   }

@@ -1,12 +1,12 @@
 // Several tasks share one pool, and wait between their prepare and their commit.
 
-import regionmap { FileId, PageRange, Pool, Receipt, Reservation }
+import regionmap { FileId, PageRange, Pages, Pool, Receipt, Reservation }
 import sim
 import tasks { StopReport }
 
 const heap = FileId(1)
 
-shared port Memory = SharedPool { prepare, commit, abort, punch_hole, report }
+shared port Memory = SharedPool { prepare, commit, abort, punch_hole, truncate, report }
 
 type SharedPool { pool: Pool }
 
@@ -24,6 +24,8 @@ fn SharedPool.commit(edit self, take reservation: Reservation) -> Receipt? {
 fn SharedPool.abort(edit self, take reservation: Reservation) { @pool.abort(reservation) }
 
 fn SharedPool.punch_hole(edit self, hole: PageRange) -> Int { @pool.punch_hole(heap, hole) }
+
+fn SharedPool.truncate(edit self, new_size: Pages) -> Int { @pool.truncate(heap, new_size) }
 
 fn SharedPool.report(self) -> regionmap.Report { @pool.report() }
 
@@ -69,6 +71,27 @@ test "no page is lost when a hole is punched while tasks reserve" {
     report = Memory.report()
     expect report.charged == changes.sum() and report.free == 18 - changes.sum()
     expect report.charged == report.files[0].ranges.sum(range => range.size())
+  }
+}
+
+test "a file that's deleted while tasks hold reservations of it ends up with no page" {
+  with Memory = SharedPool { pool: Pool.new(18) } {
+    _ = simulate(only: [], () => tasks.map_index(4, task => {
+      if task == 3 {
+        // The others have all prepared by now, and some of them may have committed.
+        while Memory.report().free > 0 { _ = tasks.sleep(1ms) }
+        pause()
+        _ = Memory.truncate(0)
+        return
+      }
+
+      range = PageRange { start: 6 * task, end: 6 * task + 6 }
+      reservation = Memory.prepare(range) else panic("the pool has room for every task")
+      pause()
+      _ = Memory.commit(reservation)
+    }))
+
+    expect Memory.report().files == [] and Memory.report().free == 18
   }
 }
 
