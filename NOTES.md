@@ -6,8 +6,7 @@
 3. **What if a hole is punched between prepare and commit?** The spec doesn't say. If the hole takes a page that prepare skipped, as already reserved or resident, the charge no longer covers the range. Charging more would break the spec's rule, and succeeding would let a later fault find the pool empty. Here that commit fails, the whole charge goes back, and the caller prepares again.
 4. **Should a pool recognize every other pool's reservations?** It can't tell its own from another pool's with the same serial number, file, range and count, and two pools that get the same calls make just such pairs. A caller who swaps a pair, committing one and aborting the other, reserves the pages in the wrong pool with no warning. A random id for each pool would settle that, but every importer would then have to grant the package `Random`. So would an id that the caller passes to `Pool.new`, if callers keep them distinct. Here a pool has no id.
 5. **Does "every path, including errors" cover a panic?** A failure or a cancel can't lose a reservation, but a panic can. In a server, which outlives a request's panic, its pages then stay pending for good, and enough such panics empty the pool. A reservation with a `cleanup` would abort itself, but the pool would have to live behind a port, and the compiler would no longer make callers choose between commit and abort. Here it's `must finish`, as the spec advises.
-6. **Should a truncate or a hole cancel the pages that an open reservation counted?** The spec says that it gives back the file's reservations, and also that a commit charges what its prepare counted. If one task deletes a file while another is between prepare and commit, the deleted file ends up holding pages that nobody may think to give back. That commit could fail as stale instead, as in question 3. Here it succeeds, as if it had been prepared after the truncate.
-7. **How many reservations may be open at once?** The spec gives no sizes. Each truncate or hole looks at every open reservation, so 100,000 truncates with 100,000 open take about 8 s, and 10,000 with 10,000 take 0.06 s. An index by file and offset would cure that, at a cost to every prepare. Here there's none, as a caller is expected to have about one open for each task.
+6. **How many reservations may be open at once?** The spec gives no sizes. Each truncate or hole looks at every open reservation, so 100,000 truncates with 100,000 open take about 8 s, and 10,000 with 10,000 take 0.06 s. An index by file and offset would cure that, at a cost to every prepare. Here there's none, as a caller is expected to have about one open for each task.
 
 ## Rules that must always hold
 1. A commit charges what its prepare counted, less what other commits reserved in between and is still reserved. That overlap goes back to the pool, so no page is paid for twice.
@@ -19,10 +18,11 @@
 7. A truncate or a hole gives back exactly the reserved pages inside it, and touches no other file.
 8. A pool that's only given its own reservations accepts each of them, whatever calls came in between.
 9. A prepare can't change what its lookup reports. It asks about a page once at most, and goes by that answer.
+10. After a truncate, no reservation that was prepared before it ever puts a page at or past the new size into that file's map.
+11. A commit is refused only if a truncate reached its range, or a hole took a page that its prepare skipped. The whole charge then goes back.
 
 ## Other rules
 - Two open reservations that overlap are each charged in full until one is committed, so a nearly full pool can refuse the second.
-- A commit that a hole has made stale stays stale, even if the pages are reserved again first. Its charge stays pending until it's committed or aborted.
 - Ranges that touch are merged. An empty range reserves nothing, and an empty hole gives nothing back.
 - A report lists files in order of id, and leaves out those with no reserved page.
 - `surplus_returned` counts only what commits refunded for overlap, and not aborts, refused commits or holes.

@@ -129,8 +129,9 @@ Exhausted is Shown {
   }
 }
 
-// Since the range was prepared, a truncate or a hole has taken a page that was reserved or resident
-// then, so the charge no longer covers the range. It has been returned. Prepare the range again.
+// Since the range was prepared, a truncate has cut off some of it, or a hole has taken a page that
+// was reserved or resident then. The whole charge has been returned. Prepare again whatever part
+// of the range the file still has.
 pub data Stale { file: FileId, range: PageRange }
 
 Stale is Shown {
@@ -396,18 +397,11 @@ pub fn Pool.punch_hole(edit self, file: FileId, hole: PageRange) -> ignorable Pa
     if hold.file == file and hold.relies_on_any(hole) { hold.is_stale = true }
   }
 
-  edit map = @maps.get(file) else return 0
-  size_before = map.size
-  map.remove(hole)
-  released = size_before - map.size
-  if map.size == 0 { @maps.swap_remove(file) }
-  @charged -= released
-  released
+  @release(file, hole)
 }
 
-// Gives back the file's reserved pages from `new_size` on, and returns how many there were. To
-// delete a file, finish its open reservations and then truncate it to 0, since a later commit
-// would still add its pages.
+// Gives back the file's reserved pages from `new_size` on, and returns how many there were. Each
+// open reservation with a page there goes stale, so a truncate to 0 is enough to delete a file.
 pub fn Pool.truncate(edit self, file: FileId, new_size: Pages) -> ignorable Pages {
   claim result == count_pages(page => page >= new_size and (old self).has(file, page))
   claim @free() == (old self).free() + result and @pending == old @pending
@@ -425,7 +419,28 @@ pub fn Pool.truncate(edit self, file: FileId, new_size: Pages) -> ignorable Page
 
   claim terminates
 
-  @punch_hole(file, PageRange { start: new_size, end: Int.max_value() })
+  tail = PageRange { start: new_size, end: Int.max_value() }
+  for _, edit hold in @holds {
+    if hold.file == file and hold.range.overlap(tail).size() > 0 { hold.is_stale = true }
+  }
+
+  @release(file, tail)
+}
+
+// Takes a range out of the file's map, and returns how many pages left it. The open reservations
+// that rely on those pages have to be stale by now.
+fn Pool.release(edit self, file: FileId, range: PageRange) -> Pages {
+  proved require every _, hold in @holds {
+    hold.is_stale or hold.file != file or not hold.relies_on_any(range)
+  }
+
+  edit map = @maps.get(file) else return 0
+  size_before = map.size
+  map.remove(range)
+  released = size_before - map.size
+  if map.size == 0 { @maps.swap_remove(file) }
+  @charged -= released
+  released
 }
 
 // Whether the hole has a page that prepare skipped, because it was reserved or resident.
