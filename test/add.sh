@@ -20,7 +20,16 @@ if ! grep -qF "has $risks." ../report; then
   exit 1
 fi
 
-sed -n '/^```stet$/,/^```$/p' "$readme" | grep -v '^```' > src/main.stet
-sed -n '/^That prints:$/,/^demo/s/^    //p' "$readme" > ../expected
-stet run > ../printed
-diff ../expected ../printed
+# Each example has to run as it's shown, and print the indented lines that follow it.
+awk '
+  /^```stet$/ { count += 1; in_code = 1; next }
+  /^```$/ { in_code = 0 }
+  in_code { print > ("../example" count ".stet"); next }
+  /^    / { print substr($0, 5) > ("../example" count ".expected") }
+' "$readme"
+
+for example in ../example*.stet; do
+  cp "$example" src/main.stet
+  stet run > ../printed
+  diff "${example%.stet}.expected" ../printed
+done

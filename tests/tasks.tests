@@ -124,7 +124,7 @@ fn reserve_whole_pool(has_bug: Bool) {
   _ = Memory.commit(reservation)
 }
 
-// This is the gap in question 5 of NOTES.md.
+// README.md shows how to guard against this.
 test "a task that panics while it holds a reservation leaves its charge pending" {
   sim.allow_panics(1)
   with Memory = SharedPool { pool: Pool.new(8) } {
