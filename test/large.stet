@@ -2,7 +2,7 @@
 // states. It checks the counts at each stage, and prints how long the stage took.
 
 import random
-import regionmap { FileId, PageRange, Pool }
+import regionmap { FileId, PageRange, Pool, Reservation }
 
 const page_count = 1 << 20
 const half = page_count / 2
@@ -16,6 +16,19 @@ fn one_page(page: Int) -> PageRange { PageRange { start: page, end: page + 1 } }
 fn reserve(edit pool: Pool, file: FileId, range: PageRange) {
   reservation = pool.prepare(file, range, _ => false)
   pool.commit(reservation)
+}
+
+// Prepares a reservation for each of the file's first pages, and cuts them off one at a time.
+fn truncate_under_reservations(edit pool: Pool, count: Size) {
+  var open = List<Reservation>()
+  for page in 0..count {
+    open.push(pool.prepare(heap, one_page(page), _ => false) catch e { panic("{e}") })
+  }
+
+  for new_size in reverse 0..count { pool.truncate(heap, new_size) }
+  for reservation in take open {
+    _ = pool.commit(reservation) catch _ {}
+  }
 }
 
 fn run_stage<E>(edit pool: Pool, stage: Str, expected: Int, work: fn(edit Pool) fails E) {
@@ -47,6 +60,10 @@ fn main() {
   })
 
   run_stage(edit memory, "truncate to nothing", 0, (edit pool) => { pool.truncate(heap, 0) })
+
+  run_stage(edit memory, "truncate under 10,000 open reservations", 0, (edit pool) => {
+    truncate_under_reservations(edit pool, 10_000)
+  })
 
   run_stage(edit memory, "reserve around each odd page, resident", half, (edit pool) => {
     reservation = pool.prepare(heap, everything, page => page % 2 == 1)
