@@ -5,21 +5,27 @@
 2. Once a commit succeeds, every page of its range is reserved, or was resident when it was prepared.
 3. Every prepared reservation is committed or aborted, exactly once, and an abort returns its whole charge. That covers failures and cancels, but not a panic.
 4. The charged count equals the number of reserved pages across all maps.
-5. The pool never promises more pages than it has, and refuses a range only if it doesn't fit.
+5. The pool never promises more pages than it has, and refuses a range only if it doesn't fit in its file's room. That's the free pages less those kept for other groups, but no more than its own group's cap less its use.
 6. A file's ranges never overlap.
 7. A truncate or a hole gives back exactly the reserved pages inside it, and touches no other file.
 8. A pool that's only given its own reservations accepts each of them, whatever calls came in between.
 9. A prepare can't change what its lookup reports. It asks about a page once at most, and goes by that answer.
 10. After a truncate, no reservation that was prepared before it ever puts a page at or past the new size into that file's map.
-11. A commit is refused only if a truncate reached its range, or a hole took a page that its prepare skipped. The whole charge then goes back.
+11. A commit is refused only if a truncate reached its range, or a hole took a page that its prepare skipped. The whole charge then goes back. Groups never make a commit fail.
+12. A group can always get its minimum: a prepare that leaves its use at or below the minimum is never refused for want of pages. So no more pages are ever kept than are free.
+13. No group's use ever exceeds its cap, and its counts always equal the sums for its files, stale reservations included.
+14. A file is in one group at most, and only a move changes which. Its charged and pending pages go with it.
+15. A refused change to the groups changes nothing, and gives the first reason that applies, in README.md's order.
 
 ## Other rules
 - An open reservation's charge is counted as `pending`, apart from `charged`, and its commit moves it there. So `charged + pending + free` is always the pool's size.
 - A resident page that prepare skipped doesn't join the map. If it's later evicted, nothing is reserved for it, and a fault on it can find the pool empty unless the caller prepares it again.
 - A commit whose skipped page was cut fails as stale, and never charges more than its prepare counted.
 - A pool has no id, and the package needs no permission. So a pool can't tell its own reservation from another pool's with the same serial number, file, range and count. A caller who swaps such a pair reserves the pages in the wrong pool, with no warning.
-- About one open reservation for each task is the expected use, so they have no index, and each truncate or hole looks at them all.
+- About one open reservation for each task is the expected use, so they have no index, and each truncate, hole or move of a file looks at them all.
 - Two open reservations that overlap are each charged in full until one is committed, so a nearly full pool can refuse the second.
 - Ranges that touch are merged. An empty range reserves nothing, and an empty hole gives nothing back.
 - A report lists files in order of id, and leaves out those with no reserved page.
 - `surplus_returned` counts only what commits refunded for overlap, and not aborts, refused commits or holes.
+- `Exhausted` gives the room in its field `free`. Unless a cap sets the room, its text calls that "the pool's free pages", even if more are free but kept for other groups.
+- The number of groups, and of files in a group, doesn't affect the time of a prepare, commit, abort, hole or truncate, beyond a lookup in a hash map.
