@@ -7,10 +7,15 @@ pub module
 
 must only panic explicitly
 
+import ./groups { Groups }
 import ./pages { PageSet, count_pages }
 
 pub type Pages = pages.Pages
 pub type PageRange = pages.PageRange
+pub type GroupId = groups.GroupId
+pub type Limits = groups.Limits
+pub type Group = groups.Group
+pub type GroupRefusal = groups.GroupRefusal
 
 // The caller's own number for a file, such as its inode. A file needs no setting up.
 pub type FileId = distinct u64
@@ -31,6 +36,7 @@ pub unique type Pool {
   maps: Map<FileId, PageSet> = Map(),
   holds: Map<Int, Hold> = Map(),
   next_id: Int = 0,
+  groups: Groups = Groups.new(),
 }
   claim @charged == @maps.values().sum(map => map.size)
   claim @pending == @holds.values().sum(hold => hold.counted.size)
@@ -120,7 +126,7 @@ Report is Shown {
   }
 }
 
-// The range needs more pages than the pool has free.
+// The range needs more pages than its file has room for, and `free` is that room.
 pub data Exhausted { free: Pages }
 
 Exhausted is Shown {
@@ -146,12 +152,21 @@ pub fn Pool.new(size: Pages) -> Pool {
   Pool { size }
 }
 
-// Returns how many more pages can be prepared.
+// Returns how many pages are neither charged nor pending, including those kept for groups.
 pub fn Pool.free(self) -> Pages {
   claim @charged + @pending + result == @size
 
   @size - @charged - @pending
 }
+
+// Returns how many of the free pages are kept for groups that are below their minimums.
+pub fn Pool.kept(self) -> Pages { @groups.kept }
+
+// Returns how many more pages can be prepared for this file.
+pub fn Pool.room(self, _file: FileId) -> Pages { @free() - @kept() }
+
+// Returns a group's limits and counts, or none if there's no such group.
+pub fn Pool.group(self, id: GroupId) -> Group? { @groups.get(id) }
 
 // Returns a file's reserved ranges in ascending order, with neighbors merged.
 pub fn Pool.ranges(self, file: FileId) -> List<PageRange> {
@@ -234,11 +249,11 @@ pub fn Pool.prepare<E>(
   )
 
   claim if every page in range.start..range.end { is_resident(page) returns _ } {
-    fails == (needed > (old self).free())
+    fails == (needed > (old self).room(file))
   }
 
   claim if fails { identical(self, old self) }
-  claim if fails Exhausted { free } { free == @free() }
+  claim if fails Exhausted { free } { free == @room(file) }
   claim if succeeds {
     result.file == file
       and result.range == range
@@ -427,6 +442,14 @@ pub fn Pool.truncate(edit self, file: FileId, new_size: Pages) -> ignorable Page
   @release(file, tail)
 }
 
+// Sets a group's minimum and cap, and creates the group if it's new.
+pub fn Pool.set_limits(edit self, id: GroupId, limits: Limits) fails GroupRefusal {
+  @groups.set_limits(id, limits, @free())
+}
+
+// Removes a group, so that nothing is kept for it any more.
+pub fn Pool.remove_group(edit self, id: GroupId) fails GroupRefusal { @groups.remove(id) }
+
 // Takes a range out of the file's map, and returns how many pages left it. The open reservations
 // that rely on those pages have to be stale by now.
 fn Pool.release(edit self, file: FileId, range: PageRange) -> Pages {
@@ -483,7 +506,7 @@ fn Pool.needed_pages<E>(
   edit answers: Answers,
 ) -> PageSet fails Exhausted | E {
   proved require every page: Int { not answers.has(page) }
-  claim if succeeds { result.size <= @free() }
+  claim if succeeds { result.size <= @room(file) }
   claim if succeeds {
     every page: Int {
       result.has(page)
@@ -495,7 +518,7 @@ fn Pool.needed_pages<E>(
   claim if fails and (every page in range.start..range.end { is_resident(page) returns _ }) {
     count_pages(
       page => range.has(page) and not @has(file, page) and is_resident(page) returns false
-    ) > @free()
+    ) > @room(file)
   }
 
   // The same for any lookup, by the answers that it gave.
@@ -507,12 +530,13 @@ fn Pool.needed_pages<E>(
   }
 
   claim if fails Exhausted { free } {
-    free == @free() and count_pages(page => answers.get(page) == false) > free
+    free == @room(file) and count_pages(page => answers.get(page) == false) > free
   }
 
+  room = @room(file)
   var needed = PageSet.new(), rest = range
   while @first_gap(file, rest) is some(gap) {
-    invariant range.start <= rest.start and rest.end == range.end and needed.size <= @free()
+    invariant range.start <= rest.start and rest.end == range.end and needed.size <= room
 
     // Every page before the rest has been dealt with.
     invariant every each: Int {
@@ -529,7 +553,7 @@ fn Pool.needed_pages<E>(
 
     var run_start = gap.start
     for page in gap.start..gap.end {
-      invariant gap.start <= run_start <= page and needed.size + page - run_start <= @free()
+      invariant gap.start <= run_start <= page and needed.size + page - run_start <= room
       invariant every each: Int {
         answers.has(each) == (range.start <= each < page and not @has(file, each))
           and (needed.has(each) or run_start <= each < page) == (answers.get(each) == false)
@@ -543,13 +567,13 @@ fn Pool.needed_pages<E>(
       if ask(is_resident, page, edit answers) {
         needed.add(PageRange { start: run_start, end: page })
         run_start = page + 1
-      } else if page - run_start >= @free() - needed.size {
+      } else if page - run_start >= room - needed.size {
         proof pages.count_is_at_least(
           needed,
           PageRange { start: run_start, end: page + 1 },
           each => answers.get(each) == false,
         )
-        fail Exhausted { free: @free() }
+        fail Exhausted { free: room }
       }
     }
 
