@@ -1,6 +1,7 @@
 // Groups of files that share a pool, each with a minimum that it can always get and perhaps a cap.
 
 import ./pages { Pages }
+import ./regionmap { FileId }
 
 // The caller's own number for a group.
 pub type GroupId = distinct u64
@@ -11,7 +12,9 @@ pub data Limits { minimum: Pages, cap: Pages? = none }
 pub table GroupRefusal | reason: Str {
   unknown_group        | "there's no such group"
   minimum_above_cap    | "the minimum is above the cap"
+  use_above_cap        | "the group's use would be above its cap"
   too_few_free         | "more pages would be kept than are free"
+  has_files            | "the group still has a file"
 }
 
 GroupRefusal is Shown {
@@ -19,14 +22,29 @@ GroupRefusal is Shown {
 }
 
 // A group's limits and counts.
-pub type Group { pub readonly limits: Limits }
+pub type Group {
+  pub readonly limits: Limits,
+  pub readonly charged: Pages = 0,
+  pub readonly pending: Pages = 0,
+  pub readonly file_count: Size = 0,
+}
+
+// Returns the group's use, which its limits apply to.
+pub fn Group.used(self) -> Pages { @charged + @pending }
 
 // Returns how many of the pool's free pages only this group's files can have.
-pub fn Group.kept(self) -> Pages { @limits.minimum }
+pub fn Group.kept(self) -> Pages { @kept_at(@used()) }
 
-// All of a pool's groups. The pool tells it how many pages are free.
+// Returns how many pages would be kept for the group if this were its use.
+fn Group.kept_at(self, used: Pages) -> Pages { max(@limits.minimum - used, 0) }
+
+// How many more pages a file can have, and its group if that's all that the cap allows.
+pub data Room { pages: Pages, capped_by: GroupId? = none }
+
+// All of a pool's groups. The pool tells it how many pages are free, and what each file uses.
 pub type Groups {
   by_id: Map<GroupId, Group> = Map(),
+  members: Map<FileId, GroupId> = Map(),
 
   // The total for all the groups, so that a prepare needn't visit them.
   pub readonly kept: Pages = 0,
@@ -36,11 +54,37 @@ pub fn Groups.new() -> Groups { Groups {} }
 
 pub fn Groups.get(self, id: GroupId) -> Group? { @by_id.get(id) }
 
-pub fn Groups.set_limits(edit self, id: GroupId, limits: Limits, free: Pages) fails GroupRefusal {
-  if limits.cap is some(cap) and limits.minimum > cap { fail :minimum_above_cap }
+pub fn Groups.group_of(self, file: FileId) -> GroupId? { @members.get(file) }
 
+pub fn Groups.room(self, file: FileId, free: Pages) -> Room {
+  id = @group_of(file) else return Room { pages: free - @kept }
+  group = @by_id[id]
+  available = free - @kept + group.kept()
+  if group.limits.cap is some(cap) and cap - group.used() <= available {
+    return Room { pages: cap - group.used(), capped_by: id }
+  }
+
+  Room { pages: available }
+}
+
+// Adds to the counts of the file's group, if it has one. Pages that come back are negative.
+pub fn Groups.add_use(edit self, file: FileId, charged: Int = 0, pending: Int = 0) {
+  id = @group_of(file) else return
+  edit group = @by_id[id]
+  @kept -= group.kept()
+  group.charged += charged
+  group.pending += pending
+  @kept += group.kept()
+}
+
+pub fn Groups.set_limits(edit self, id: GroupId, limits: Limits, free: Pages) fails GroupRefusal {
   before = @get(id) else Group { limits: Limits { minimum: 0 } }
-  after = Group { limits }
+  if limits.cap is some(cap) {
+    if limits.minimum > cap { fail :minimum_above_cap }
+    if before.used() > cap { fail :use_above_cap }
+  }
+
+  after = Group { ..before, limits }
   kept_for_others = @kept - before.kept()
   if after.kept() > free - kept_for_others { fail :too_few_free }
 
@@ -48,8 +92,50 @@ pub fn Groups.set_limits(edit self, id: GroupId, limits: Limits, free: Pages) fa
   @kept = kept_for_others + after.kept()
 }
 
+// Moves a file that has this many charged and pending pages.
+pub fn Groups.move_file(
+  edit self,
+  file: FileId,
+  to: GroupId?,
+  charged: Pages,
+  pending: Pages,
+  free: Pages,
+) fails GroupRefusal {
+  from = @group_of(file)
+  if from == to { return }
+
+  // Only the outcome has to fit, since the group that the file joins may need fewer pages kept.
+  var kept = @kept
+  if to is some(id) {
+    group = @get(id) else fail :unknown_group
+    used = group.used() + charged + pending
+    if group.limits.cap is some(cap) and used > cap { fail :use_above_cap }
+    kept -= group.kept() - group.kept_at(used)
+  }
+
+  if from is some(id) {
+    group = @by_id[id]
+    kept += group.kept_at(group.used() - charged - pending) - group.kept()
+  }
+
+  if kept > free { fail :too_few_free }
+
+  if from is some(id) {
+    @add_use(file, -charged, -pending)
+    @members.swap_remove(file)
+    @by_id[id].file_count -= 1
+  }
+
+  if to is some(id) {
+    @members[file] = id
+    @by_id[id].file_count += 1
+    @add_use(file, charged, pending)
+  }
+}
+
 pub fn Groups.remove(edit self, id: GroupId) fails GroupRefusal {
   group = @get(id) else fail :unknown_group
+  if group.file_count > 0 { fail :has_files }
   @by_id.swap_remove(id)
   @kept -= group.kept()
 }

@@ -7,7 +7,7 @@ pub module
 
 must only panic explicitly
 
-import ./groups { Groups }
+import ./groups { Groups, Room }
 import ./pages { PageSet, count_pages }
 
 pub type Pages = pages.Pages
@@ -127,11 +127,20 @@ Report is Shown {
 }
 
 // The range needs more pages than its file has room for, and `free` is that room.
-pub data Exhausted { free: Pages }
+pub data Exhausted {
+  free: Pages,
+
+  // The file's group, if its cap sets the room.
+  capped_by: GroupId? = none,
+}
 
 Exhausted is Shown {
   fn text(self) -> Text {
-    "the range needs more than the pool's {@free.with_noun("free page")}"
+    if @capped_by is some(id) {
+      "the range needs more than the {@free.with_noun("page")} left under group {u64(id)}'s cap"
+    } else {
+      "the range needs more than the pool's {@free.with_noun("free page")}"
+    }
   }
 }
 
@@ -163,7 +172,10 @@ pub fn Pool.free(self) -> Pages {
 pub fn Pool.kept(self) -> Pages { @groups.kept }
 
 // Returns how many more pages can be prepared for this file.
-pub fn Pool.room(self, _file: FileId) -> Pages { @free() - @kept() }
+pub fn Pool.room(self, file: FileId) -> Pages { @groups.room(file, @free()).pages }
+
+// Returns the group that a file is in, if any.
+pub fn Pool.group_of(self, file: FileId) -> GroupId? { @groups.group_of(file) }
 
 // Returns a group's limits and counts, or none if there's no such group.
 pub fn Pool.group(self, id: GroupId) -> Group? { @groups.get(id) }
@@ -253,7 +265,7 @@ pub fn Pool.prepare<E>(
   }
 
   claim if fails { identical(self, old self) }
-  claim if fails Exhausted { free } { free == @room(file) }
+  claim if fails Exhausted { free, capped_by: _ } { free == @room(file) }
   claim if succeeds {
     result.file == file
       and result.range == range
@@ -307,6 +319,7 @@ pub fn Pool.prepare<E>(
   // This rules out the panic below. A plain sum won't do, as a generic's guards can't use claims.
   prove @pending + counted.size <= @size
   @pending = @pending.checked_add(counted.size) else panic("the count fits in the free pages")
+  @groups.add_use(file, pending: counted.size)
   @holds[@next_id] = Hold { file, range, counted, answers }
   @next_id = @next_id.checked_add(1) else counter_is_full()
   reservation
@@ -369,6 +382,7 @@ pub fn Pool.commit(edit self, take reservation: Reservation) -> ignorable Receip
   map.add_all(hold.counted)
   added = map.size - size_before
   @charged += added
+  @groups.add_use(hold.file, charged: added)
   surplus = hold.counted.size - added
   @surplus_returned = @surplus_returned.checked_add(surplus) else counter_is_full()
   Receipt { added, surplus }
@@ -447,7 +461,19 @@ pub fn Pool.set_limits(edit self, id: GroupId, limits: Limits) fails GroupRefusa
   @groups.set_limits(id, limits, @free())
 }
 
-// Removes a group, so that nothing is kept for it any more.
+// Puts a file in a group, or takes it out of any if `to` is none. Its charged and pending pages go
+// with it, and its open reservations can be finished as before.
+pub fn Pool.move_file(edit self, file: FileId, to: GroupId?) fails GroupRefusal {
+  charged = @maps.get(file)?.size else 0
+  var pending = 0
+  for _, hold in @holds {
+    if hold.file == file { pending += hold.counted.size }
+  }
+
+  @groups.move_file(file, to, charged, pending, @free())
+}
+
+// Removes a group that has no file.
 pub fn Pool.remove_group(edit self, id: GroupId) fails GroupRefusal { @groups.remove(id) }
 
 // Takes a range out of the file's map, and returns how many pages left it. The open reservations
@@ -463,6 +489,7 @@ fn Pool.release(edit self, file: FileId, range: PageRange) -> Pages {
   released = size_before - map.size
   if map.size == 0 { @maps.swap_remove(file) }
   @charged -= released
+  @groups.add_use(file, charged: -released)
   released
 }
 
@@ -486,6 +513,7 @@ fn Pool.close(edit self, take reservation: Reservation) -> Hold {
 
   hold = @holds.swap_remove(id) else wrong_pool()
   @pending -= counted
+  @groups.add_use(file, pending: -counted)
   hold
 }
 
@@ -529,11 +557,11 @@ fn Pool.needed_pages<E>(
     }
   }
 
-  claim if fails Exhausted { free } {
+  claim if fails Exhausted { free, capped_by: _ } {
     free == @room(file) and count_pages(page => answers.get(page) == false) > free
   }
 
-  room = @room(file)
+  Room { pages: room, capped_by } = @groups.room(file, @free())
   var needed = PageSet.new(), rest = range
   while @first_gap(file, rest) is some(gap) {
     invariant range.start <= rest.start and rest.end == range.end and needed.size <= room
@@ -573,7 +601,7 @@ fn Pool.needed_pages<E>(
           PageRange { start: run_start, end: page + 1 },
           each => answers.get(each) == false,
         )
-        fail Exhausted { free: room }
+        fail Exhausted { free: room, capped_by }
       }
     }
 

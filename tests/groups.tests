@@ -1,9 +1,13 @@
 // Groups of files, through the calls that a user has.
 
-import regionmap { Exhausted, FileId, GroupId, GroupRefusal, Limits, PageRange, Pages, Pool }
+import regionmap {
+  Exhausted, FileId, GroupId, GroupRefusal, Limits, PageRange, Pages, Pool, Receipt, Reservation,
+  Stale,
+}
 
 const database = GroupId(1)
 const sorts = GroupId(2)
+const log = FileId(7)
 const scratch = FileId(9)
 
 fn range(start: Pages, end: Pages) -> PageRange { PageRange { start, end } }
@@ -13,18 +17,29 @@ fn reserve(edit pool: Pool, file: FileId, start: Pages, end: Pages) {
   pool.commit(reservation)
 }
 
+fn must_prepare(edit pool: Pool, file: FileId, start: Pages, end: Pages) -> Reservation {
+  pool.prepare(file, range(start, end), _ => false) catch e { panic("{e}") }
+}
+
+// A group's charged, pending and kept pages, and its number of files.
+fn counts(pool: Pool, id: GroupId) -> (Int, Int, Int, Int)? {
+  pool.group(id).map(group => (group.charged, group.pending, group.kept(), group.file_count))
+}
+
 fn new_pool() -> Pool {
   var pool = Pool.new(100)
   pool.set_limits(database, Limits { minimum: 30, cap: 50 })
+  pool.move_file(log, database)
   pool
 }
 
 test "a group's minimum is kept from other files until the group is removed" {
   var pool = new_pool()
   expect pool.free() == 100 and pool.kept() == 30 and pool.room(scratch) == 70
-  expect reserve(edit pool, scratch, 0, 71) fails Exhausted { free: 70 }
+  expect reserve(edit pool, scratch, 0, 71) fails Exhausted { free: 70, capped_by: none }
   reserve(edit pool, scratch, 0, 70)
 
+  pool.move_file(log, none)
   pool.remove_group(database)
   expect pool.group(database) is none and pool.kept() == 0 and pool.room(scratch) == 30
   expect pool.remove_group(database) fails :unknown_group
@@ -43,10 +58,135 @@ test "minimums can take up all the free pages, and no more" {
   expect pool.kept() == 25 and pool.group(database)?.limits == Limits { minimum: 5, cap: none }
 }
 
+test "a group gets its minimum after another file has taken all that it can" {
+  var pool = new_pool()
+  expect pool.room(log) == 50 and pool.room(scratch) == 70
+  expect reserve(edit pool, scratch, 0, 71) fails Exhausted { free: 70, capped_by: none }
+  reserve(edit pool, scratch, 0, 70)
+  expect reserve(edit pool, log, 0, 31) fails Exhausted { free: 30, capped_by: none }
+  reserve(edit pool, log, 0, 30)
+  expect counts(pool, database) == (30, 0, 0, 1) and pool.free() == 0
+}
+
+test "a refusal names the group if its cap sets the room, even in a tie" {
+  var pool = new_pool()
+  reserve(edit pool, scratch, 0, 50)
+  expect reserve(edit pool, log, 0, 51) fails Exhausted { free: 50, capped_by: some(database) }
+  reserve(edit pool, scratch, 50, 51)
+  expect reserve(edit pool, log, 0, 51) fails Exhausted { free: 49, capped_by: none }
+}
+
+test "a surplus and a hole are kept again while the group is below its minimum" {
+  var pool = new_pool(), open = List<Reservation>()
+  for _ in 0..2 { open.push(must_prepare(edit pool, log, 0, 20)) }
+  open.push(must_prepare(edit pool, scratch, 0, 60))
+  expect pool.free() == 0
+
+  var surpluses = List<Int>()
+  for reservation in take open {
+    surpluses.push((pool.commit(reservation) catch e { panic("{e}") }).surplus)
+  }
+
+  expect surpluses == [0, 20, 0]
+  expect (pool.free(), pool.kept(), pool.room(log), pool.room(scratch)) == (20, 10, 20, 10)
+  pool.punch_hole(log, range(0, 5))
+  expect (pool.free(), pool.kept(), pool.room(scratch)) == (25, 15, 10)
+}
+
+test "a stale reservation counts toward its group's use until it's finished" {
+  var pool = new_pool()
+  reservation = must_prepare(edit pool, log, 0, 50)
+  pool.truncate(log, 0)
+  expect pool.room(log) == 0
+  expect pool.commit(reservation) fails Stale { .. }
+  expect pool.room(log) == 50 and pool.kept() == 30 and pool.group_of(log) == database
+}
+
+test "new limits are refused for the first reason that applies" {
+  var pool = new_pool()
+  reserve(edit pool, log, 0, 40)
+  reserve(edit pool, scratch, 0, 50)
+  expect pool.set_limits(database, Limits { minimum: 39, cap: 38 }) fails :minimum_above_cap
+  expect pool.set_limits(database, Limits { minimum: 30, cap: 39 }) fails :use_above_cap
+  expect pool.set_limits(database, Limits { minimum: 51 }) fails :too_few_free
+  expect pool.set_limits(sorts, Limits { minimum: Int.max_value() }) fails :too_few_free
+  expect pool.group(sorts) is none
+  expect pool.group(database)?.limits == Limits { minimum: 30, cap: 50 }
+
+  pool.set_limits(database, Limits { minimum: 50, cap: 50 })
+  expect pool.kept() == 10 and pool.room(scratch) == 0
+}
+
+test "a file's charged and pending pages move with it, if both groups can bear that" {
+  var pool = new_pool()
+  pool.set_limits(sorts, Limits { minimum: 0 })
+  reserve(edit pool, log, 0, 20)
+  reservation = must_prepare(edit pool, log, 20, 30)
+  reserve(edit pool, scratch, 0, 41) catch e { panic("{e}") }
+  expect pool.free() == 29
+  expect pool.move_file(scratch, database) fails :use_above_cap
+  expect pool.move_file(log, none) fails :too_few_free
+  expect pool.move_file(log, sorts) fails :too_few_free
+
+  pool.truncate(scratch, 40)
+  pool.move_file(log, sorts) catch e { panic("{e}") }
+  expect counts(pool, database) == (0, 0, 30, 0) and counts(pool, sorts) == (20, 10, 0, 1)
+  expect pool.commit(reservation) == Receipt { added: 10, surplus: 0 }
+  expect counts(pool, sorts) == (30, 0, 0, 1)
+}
+
+test "a move in a full pool succeeds if one group needs as much less as the other needs more" {
+  var pool = new_pool()
+  pool.set_limits(sorts, Limits { minimum: 30 })
+  reserve(edit pool, log, 0, 30)
+  reserve(edit pool, scratch, 0, 40)
+  expect pool.move_file(log, none) fails :too_few_free
+  pool.move_file(log, sorts)
+  expect counts(pool, database) == (0, 0, 30, 0) and counts(pool, sorts) == (30, 0, 0, 1)
+}
+
+test "putting a file where it is changes nothing, even at its group's cap" {
+  var pool = new_pool()
+  reserve(edit pool, log, 0, 50)
+  pool.move_file(log, database)
+  expect counts(pool, database) == (50, 0, 0, 1)
+}
+
+test "a group can only be removed once it has no file" {
+  var pool = new_pool()
+  expect pool.remove_group(database) fails :has_files
+  expect pool.remove_group(GroupId(5)) fails :unknown_group
+  expect pool.move_file(log, GroupId(5)) fails :unknown_group
+  for _ in 0..2 { pool.move_file(log, none) }
+  expect pool.kept() == 30 and pool.group_of(log) is none
+
+  pool.remove_group(database)
+  expect "{pool.report()}" == "pool of 100: 0 charged, 0 pending, 100 free, 0 surplus returned"
+}
+
+test "the largest pool can be kept for one group, and its file can still move" {
+  most = Int.max_value()
+  var pool = Pool.new(most)
+  pool.set_limits(database, Limits { minimum: most, cap: most })
+  expect pool.set_limits(sorts, Limits { minimum: each(1, most) }) fails :too_few_free
+  pool.move_file(log, database)
+  reserve(edit pool, log, 0, 3)
+  expect pool.room(log) == most - 3 and pool.room(scratch) == 0
+  expect pool.move_file(log, none) fails :too_few_free
+  pool.truncate(log, 0)
+  pool.move_file(log, none)
+  expect pool.kept() == most
+}
+
 test "each refusal says its reason" {
   expect GroupRefusal.all.map(refusal => "{refusal}") == [
     "there's no such group",
     "the minimum is above the cap",
+    "the group's use would be above its cap",
     "more pages would be kept than are free",
+    "the group still has a file",
   ]
+
+  expect "{Exhausted { free: 5, capped_by: database }}"
+    == "the range needs more than the 5 pages left under group 1's cap"
 }

@@ -111,8 +111,8 @@ fn take_step(edit pool: Pool, edit open: List<Reservation>, edit model: Model, s
       reservation = pool.prepare(span.id(), span.range(), page => {
         expect span.range().has(page) and not model.reserved.has((span.file, page))
         model.resident.has((span.file, page))
-      }) catch Exhausted { free } {
-        expect expected is none and free == model.free()
+      }) catch Exhausted { free, capped_by } {
+        expect expected is none and free == model.free() and capped_by is none
         return
       }
 
