@@ -38,6 +38,20 @@ pub fn Group.kept(self) -> Pages { @kept_at(@used()) }
 // Returns how many pages would be kept for the group if this were its use.
 fn Group.kept_at(self, used: Pages) -> Pages { max(@limits.minimum - used, 0) }
 
+// A group, and all of its files in order of id.
+pub data GroupReport { id: GroupId, group: Group, files: List<FileId> }
+
+GroupReport is Shown {
+  fn text(self) -> Text {
+    var text = "group {u64(@id)}: {@group.charged} charged, {@group.pending} pending"
+    text.add(", {@group.kept()} kept, minimum {@group.limits.minimum}")
+    text.add(if @group.limits.cap is some(cap) { ", cap {cap}" } else { ", no cap" })
+    text.add(if @files.is_empty() { ", no files" } else { ", files" })
+    for file in @files { text.add(" {u64(file)}") }
+    text
+  }
+}
+
 // How many more pages a file can have, and its group if that's all that the cap allows.
 pub data Room { pages: Pages, capped_by: GroupId? = none }
 
@@ -65,6 +79,14 @@ pub fn Groups.room(self, file: FileId, free: Pages) -> Room {
   }
 
   Room { pages: available }
+}
+
+// Returns every group in order of id.
+pub fn Groups.report(self) -> List<GroupReport> {
+  files = @members.keys().sorted().group_by(file => @members[file])
+  @by_id.keys()
+    .sorted()
+    .map(id => GroupReport { id, group: @by_id[id], files: files.get(id) else [] })
 }
 
 // Adds to the counts of the file's group, if it has one. Pages that come back are negative.

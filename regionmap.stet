@@ -15,6 +15,7 @@ pub type PageRange = pages.PageRange
 pub type GroupId = groups.GroupId
 pub type Limits = groups.Limits
 pub type Group = groups.Group
+pub type GroupReport = groups.GroupReport
 pub type GroupRefusal = groups.GroupRefusal
 
 // The caller's own number for a file, such as its inode. A file needs no setting up.
@@ -105,7 +106,11 @@ pub data Report {
   charged: Pages,
   pending: Pages,
   free: Pages,
+  kept: Pages = 0,
   surplus_returned: Pages,
+
+  // Each group, in order of id.
+  groups: List<GroupReport> = [],
 
   // Each file that has a reserved page, in order of id.
   files: List<FileReport>,
@@ -116,7 +121,9 @@ pub data FileReport { file: FileId, ranges: List<PageRange> }
 Report is Shown {
   fn text(self) -> Text {
     var text = "pool of {@size}: {@charged} charged, {@pending} pending, {@free} free"
+    if not @groups.is_empty() { text.add(" ({@kept} kept)") }
     text.add(", {@surplus_returned} surplus returned")
+    for entry in @groups { text.add("\n{entry}") }
     for entry in @files {
       text.add("\nfile {u64(entry.file)}:")
       for range in entry.ranges { text.add(" {range}") }
@@ -208,7 +215,7 @@ pub fn Pool.is_reserved(self, file: FileId, page: Int) -> Bool {
   @maps.get(file) is some(map) and map.range_from(page) is some(range) and range.has(page)
 }
 
-// Returns the pool's counts, and every file's ranges.
+// Returns the pool's counts, its groups, and every file's ranges.
 pub fn Pool.report(self) -> Report {
   claim result.size == @size and result.charged == @charged and result.pending == @pending
   claim result.free == @free() and result.surplus_returned == @surplus_returned
@@ -242,7 +249,9 @@ pub fn Pool.report(self) -> Report {
     charged: @charged,
     pending: @pending,
     free: @free(),
+    kept: @kept(),
     surplus_returned: @surplus_returned,
+    groups: @groups.report(),
     files,
   }
 }

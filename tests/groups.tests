@@ -68,6 +68,40 @@ test "a group gets its minimum after another file has taken all that it can" {
   expect counts(pool, database) == (30, 0, 0, 1) and pool.free() == 0
 }
 
+test "a group's files share its cap, and a report lists them" {
+  var pool = new_pool()
+  pool.move_file(FileId(8), database)
+  pool.set_limits(sorts, Limits { minimum: 10 })
+  reserve(edit pool, log, 0, 20)
+  first = must_prepare(edit pool, FileId(8), 0, 25)
+  expect reserve(edit pool, log, 20, 26) fails Exhausted { free: 5, capped_by: some(database) }
+
+  second = pool.prepare(log, range(20, 26), page => page == 22) catch e { panic("{e}") }
+  expect second.counted == 5
+  expect "{pool.report()}" == """
+    pool of 100: 20 charged, 30 pending, 50 free (10 kept), 0 surplus returned
+    group 1: 20 charged, 30 pending, 0 kept, minimum 30, cap 50, files 7 8
+    group 2: 0 charged, 0 pending, 10 kept, minimum 10, no cap, no files
+    file 7: 0..20
+    """
+
+  pool.abort(first)
+  pool.abort(second)
+}
+
+test "a report has groups and their files in order of number, even if nothing is kept" {
+  var pool = Pool.new(10)
+  for id in [10, 2, u64.max_value()] { pool.set_limits(GroupId(id), Limits { minimum: 0, cap: 0 }) }
+  for file in [u64.max_value(), 10, 9] { pool.move_file(FileId(file), GroupId(10)) }
+  pool.move_file(log, GroupId(2))
+  expect "{pool.report()}" == """
+    pool of 10: 0 charged, 0 pending, 10 free (0 kept), 0 surplus returned
+    group 2: 0 charged, 0 pending, 0 kept, minimum 0, cap 0, files 7
+    group 10: 0 charged, 0 pending, 0 kept, minimum 0, cap 0, files 9 10 18446744073709551615
+    group 18446744073709551615: 0 charged, 0 pending, 0 kept, minimum 0, cap 0, no files
+    """
+}
+
 test "a refusal names the group if its cap sets the room, even in a tie" {
   var pool = new_pool()
   reserve(edit pool, scratch, 0, 50)
