@@ -1,12 +1,16 @@
 // Runs generated calls on a pool and on a plain model of it, which keeps sets of single pages.
 
 import random
-import regionmap { Exhausted, FileId, PageRange, Pool, Receipt, Reservation, Stale }
+import regionmap {
+  Exhausted, FileId, GroupId, GroupRefusal, Limits, PageRange, Pool, Receipt, Reservation, Stale,
+}
 
 const page_count = 12
 
-// Two short files, so that calls often meet.
-type File = u8 where it < 2
+// A few short files and a few groups, so that calls often meet.
+type File = u8 where it < 3
+type GroupNumber = u64 where it < 3
+type Limit = Int where 0 <= it <= 25
 type Offset = Int where 0 <= it <= page_count
 type Span { file: File, from: Offset, to: Offset }
 
@@ -18,6 +22,9 @@ type Step =
   | punch(Span)
   | truncate(File, Offset)
   | load(File, Offset)
+  | set_limits(GroupNumber, Limit, Limit?)
+  | move(File, GroupNumber?)
+  | remove_group(GroupNumber)
 
 type Page = (File, Int)
 type Promise { span: Span, counted: List<Page>, skipped: List<Page>, is_broken: Bool = false }
@@ -28,6 +35,8 @@ type Model {
   resident: Set<Page> = Set(),
   promises: List<Promise> = [],
   surplus: Int = 0,
+  limits: Map<GroupId, Limits> = Map(),
+  members: Map<File, GroupId> = Map(),
 }
 
 fn Span.id(self) -> FileId { FileId(u64(@file)) }
@@ -44,10 +53,85 @@ fn Model.free(self) -> Int { @size - @reserved.size - @pending() }
 
 fn Model.is_backed(self, page: Page) -> Bool { @reserved.has(page) or @resident.has(page) }
 
+fn Model.files(self, group: GroupId) -> List<File> {
+  @members.keys().filter(file => @members[file] == group).sorted()
+}
+
+fn Model.charged_to(self, group: GroupId) -> Int {
+  @reserved.count(((file, _)) => @members.get(file) == group)
+}
+
+fn Model.pending_for(self, group: GroupId) -> Int {
+  @promises
+    .filter(promise => @members.get(promise.span.file) == group)
+    .sum(promise => promise.counted.size)
+}
+
+fn Model.used(self, group: GroupId) -> Int { @charged_to(group) + @pending_for(group) }
+
+fn Model.kept_for(self, group: GroupId) -> Int { max(@limits[group].minimum - @used(group), 0) }
+
+fn Model.kept(self) -> Int { @limits.keys().sum(group => @kept_for(group)) }
+
+// The refusal that a prepare of this file would get, which has its room.
+fn Model.room(self, file: File) -> Exhausted {
+  own = @members.get(file)
+  left = @free() - @limits.keys().filter(group => own != group).sum(group => @kept_for(group))
+  if own is some(group) and @limits[group].cap is some(cap) and cap - @used(group) <= left {
+    return Exhausted { free: cap - @used(group), capped_by: group }
+  }
+
+  Exhausted { free: left }
+}
+
+// The model makes a change to the groups on a copy of itself, and then looks at the outcome.
+fn Model.become(edit self, take changed: Model) -> GroupRefusal? {
+  if changed.limits.any((group, limits) => limits.cap is some(cap) and changed.used(group) > cap) {
+    return :use_above_cap
+  }
+
+  if changed.kept() > changed.free() { return :too_few_free }
+  self = changed
+  none
+}
+
+fn Model.set_limits(edit self, group: GroupId, limits: Limits) -> GroupRefusal? {
+  if limits.cap is some(cap) and limits.minimum > cap { return :minimum_above_cap }
+  var changed = copy self
+  changed.limits[group] = limits
+  @become(changed)
+}
+
+fn Model.move(edit self, file: File, to: GroupId?) -> GroupRefusal? {
+  var changed = copy self
+  changed.members.swap_remove(file)
+  if to is some(group) {
+    if not @limits.has(group) { return :unknown_group }
+    changed.members[file] = group
+  }
+
+  @become(changed)
+}
+
+fn Model.remove_group(edit self, group: GroupId) -> GroupRefusal? {
+  if not @limits.has(group) { return :unknown_group }
+  if not @files(group).is_empty() { return :has_files }
+  @limits.swap_remove(group)
+  none
+}
+
 // Returns how many pages were counted, or none if they don't fit.
 fn Model.prepare(edit self, span: Span) -> Int? {
   counted = span.pages().filter(page => not @is_backed(page))
-  if counted.size > @free() { return none }
+  if counted.size > @room(span.file).free {
+    // Whatever other files have done, a group can get its minimum.
+    if @members.get(span.file) is some(group) {
+      expect @used(group) + counted.size > @limits[group].minimum
+    }
+
+    return none
+  }
+
   @promises.push(Promise { span, counted, skipped: span.pages().filter(page => @is_backed(page)) })
   counted.size
 }
@@ -101,6 +185,27 @@ fn expect_same_state(pool: Pool, model: Model) {
   expect listed == model.reserved.keys().sorted()
   expect report.charged == listed.size and report.pending == model.pending()
   expect report.free == model.free() and report.surplus_returned == model.surplus
+
+  expect report.kept == model.kept() and pool.kept() == model.kept()
+  expect report.groups.map(entry => entry.id) == model.limits.keys().sorted()
+  for entry in report.groups {
+    group = entry.group
+    expect pool.group(entry.id) == group and group.limits == model.limits[entry.id]
+    expect group.charged == model.charged_to(entry.id)
+    expect group.pending == model.pending_for(entry.id) and group.kept() == model.kept_for(entry.id)
+    expect entry.files == model.files(entry.id).map(file => FileId(u64(file)))
+    expect group.file_count == entry.files.size
+  }
+
+  for file in 0..3 {
+    expect pool.room(FileId(u64(file))) == model.room(File(file)).free
+    expect pool.group_of(FileId(u64(file))) == model.members.get(File(file))
+  }
+}
+
+fn refusal_of(change: fn() fails GroupRefusal) -> GroupRefusal? {
+  change() catch refusal { return refusal }
+  none
 }
 
 // `open` has the pool's reservations in the same order as the model's promises.
@@ -111,8 +216,8 @@ fn take_step(edit pool: Pool, edit open: List<Reservation>, edit model: Model, s
       reservation = pool.prepare(span.id(), span.range(), page => {
         expect span.range().has(page) and not model.reserved.has((span.file, page))
         model.resident.has((span.file, page))
-      }) catch Exhausted { free, capped_by } {
-        expect expected is none and free == model.free() and capped_by is none
+      }) catch Exhausted(refusal) {
+        expect expected is none and refusal == model.room(span.file)
         return
       }
 
@@ -134,6 +239,19 @@ fn take_step(edit pool: Pool, edit open: List<Reservation>, edit model: Model, s
       expect pool.truncate(FileId(u64(file)), new_size) == model.truncate(file, new_size)
     }
     :load(file, page) => model.resident.add((file, page))
+    :set_limits(number, minimum, cap) => {
+      group = GroupId(number)
+      limits = Limits { minimum, cap }
+      expect refusal_of(() => pool.set_limits(group, limits)) == model.set_limits(group, limits)
+    }
+    :move(file, number) => {
+      to = number.map(n => GroupId(n))
+      expect refusal_of(() => pool.move_file(FileId(u64(file)), to)) == model.move(file, to)
+    }
+    :remove_group(number) => {
+      group = GroupId(number)
+      expect refusal_of(() => pool.remove_group(group)) == model.remove_group(group)
+    }
   }
 }
 
@@ -146,29 +264,55 @@ fn compare(size: Size, steps: [Step]) {
 
   // However it went, every page can be had back.
   for reservation in take open { pool.abort(reservation) }
-  for file in [0, 1] { pool.truncate(FileId(u64(file)), 0) }
-  expect pool.free() == size
+  for file in 0..3 { pool.truncate(FileId(u64(file)), 0) }
+  expect pool.free() == size and pool.kept() == model.limits.values().sum(limits => limits.minimum)
 }
 
 type PoolSize = Int where 0 <= it <= 40
 
 test "a pool agrees with the model" (size: PoolSize, steps: List<Step>) { compare(size, steps) }
 
+fn random_page_step(edit rng: random.Rng, file: File) -> Step {
+  span = Span { file, from: rng.below(page_count + 1), to: rng.below(page_count + 1) }
+  match rng.below(12) {
+    0..=4 => :prepare(span)
+    5..=7 => :commit(u8(rng.below(256)))
+    8 => :abort(u8(rng.below(256)))
+    9 => :punch(span)
+    10 => :truncate(file, span.from)
+    else => :load(file, span.from)
+  }
+}
+
+fn random_group_step(edit rng: random.Rng, file: File) -> Step {
+  group = GroupNumber(rng.below(3))
+  match rng.below(8) {
+    0 => :set_limits(group, rng.below(16), none)
+    1 | 2 => :set_limits(group, rng.below(16), rng.below(26))
+    3..=5 => :move(file, group)
+    6 => :move(file, none)
+    else => :remove_group(group)
+  }
+}
+
 // Generated lists are short, so this one keeps many reservations open through a long run.
 test "a pool agrees with the model through a long, busy run" {
   var rng = random.new(each(1, 2, 3)), steps = List<Step>()
   for _ in 0..1000 {
     file = File(rng.below(2))
-    span = Span { file, from: rng.below(page_count + 1), to: rng.below(page_count + 1) }
-    steps.push(match rng.below(12) {
-      0..=4 => :prepare(span)
-      5..=7 => :commit(u8(rng.below(256)))
-      8 => :abort(u8(rng.below(256)))
-      9 => :punch(span)
-      10 => :truncate(file, span.from)
-      else => :load(file, span.from)
-    })
+    steps.push(random_page_step(edit rng, file))
   }
 
   compare(each(10, 60), steps)
+}
+
+test "a pool agrees with the model through a long run in which its groups keep changing" {
+  var rng = random.new(each(1, 2, 3)), steps = List<Step>()
+  for _ in 0..1000 {
+    file = File(rng.below(3))
+    steps.push(random_page_step(edit rng, file))
+    if rng.below(2) == 0 { steps.push(random_group_step(edit rng, file)) }
+  }
+
+  compare(each(15, 30, 60), steps)
 }
