@@ -1,8 +1,9 @@
 // Takes a pool of a million pages, which is 2 TiB of 2 MiB pages, through its most fragmented
-// states. It checks the counts at each stage, and prints how long the stage took.
+// states, and then through many groups and one large one. It checks the counts at each stage, and
+// prints how long the stage took.
 
 import random
-import regionmap { FileId, PageRange, Pool, Reservation }
+import regionmap { FileId, GroupId, Limits, PageRange, Pool, Reservation }
 
 const page_count = 1 << 20
 const half = page_count / 2
@@ -31,12 +32,44 @@ fn truncate_under_reservations(edit pool: Pool, count: Size) {
   }
 }
 
+// Prepares, aborts, commits, punches and truncates, and leaves each file with one page.
+fn use_each_file(edit pool: Pool) {
+  for n in 0..half {
+    file = FileId(u64(n))
+    pool.truncate(file, 0)
+    pool.abort(pool.prepare(file, one_page(0), _ => false))
+    reserve(edit pool, file, PageRange { start: 0, end: 2 })
+    pool.punch_hole(file, one_page(0))
+  }
+}
+
+// Deals the files out to this many groups, and removes the other groups.
+fn regroup(edit pool: Pool, group_count: Int) {
+  for n in 0..group_count {
+    pool.set_limits(GroupId(u64(n)), Limits { minimum: 2, cap: page_count })
+  }
+
+  for n in 0..half {
+    pool.move_file(FileId(u64(n)), GroupId(u64(n % group_count)))
+  }
+
+  for entry in pool.report().groups {
+    if entry.files.is_empty() { pool.remove_group(entry.id) }
+  }
+}
+
 fn run_stage<E>(edit pool: Pool, stage: Str, expected: Int, work: fn(edit Pool) fails E) {
   started = Clock.monotonic()
   work(edit pool)
   Console.print("{stage}: {(Clock.monotonic() - started).ms()} ms")
 
-  listed = pool.report().files.sum(file => file.ranges.sum(range => range.size()))
+  report = pool.report()
+  grouped = report.groups.sum(entry => entry.group.charged)
+  if not report.groups.is_empty() and grouped != expected {
+    fail WrongCount { stage, charged: grouped, expected }
+  }
+
+  listed = report.files.sum(file => file.ranges.sum(range => range.size()))
   if pool.charged != expected or listed != expected or pool.free() != page_count - expected {
     fail WrongCount { stage, charged: pool.charged, expected }
   }
@@ -73,4 +106,12 @@ fn main() {
   run_stage(edit memory, "give the rest to a file each", page_count, (edit pool) => {
     for n in 0..half { reserve(edit pool, FileId(u64(n + 2)), one_page(n)) }
   })
+
+  memory = Pool.new(page_count)
+  run_stage(edit memory, "use half a million files, in no group", half, use_each_file)
+  for count in [half / 2, 5000, 1] {
+    groups = count.with_noun("group")
+    run_stage(edit memory, "move them to {groups}", half, (edit pool) => regroup(edit pool, count))
+    run_stage(edit memory, "use them in {groups}", half, use_each_file)
+  }
 }
