@@ -8,6 +8,9 @@ pub type GroupId = distinct u64
 
 pub data Limits { minimum: Pages, cap: Pages? = none }
 
+// The largest use that the limits allow.
+pub spec fn Limits.most(self) -> Int { @cap else Int.max_value() }
+
 // Why a change to the groups was refused.
 pub table GroupRefusal | reason: Str {
   unknown_group        | "there's no such group"
@@ -28,12 +31,22 @@ pub type Group {
   pub readonly pending: Pages = 0,
   pub readonly file_count: Size = 0,
 }
+  claim @charged + @pending <= @limits.most()
+  claim @limits.minimum <= @limits.most()
 
 // Returns the group's use, which its limits apply to.
-pub fn Group.used(self) -> Pages { @charged + @pending }
+pub fn Group.used(self) -> Pages {
+  claim result == @charged + @pending
+
+  @charged + @pending
+}
 
 // Returns how many of the pool's free pages only this group's files can have.
-pub fn Group.kept(self) -> Pages { @kept_at(@used()) }
+pub fn Group.kept(self) -> Pages {
+  claim result == max(@limits.minimum - @charged - @pending, 0)
+
+  @kept_at(@used())
+}
 
 // Returns how many pages would be kept for the group if this were its use.
 fn Group.kept_at(self, used: Pages) -> Pages { max(@limits.minimum - used, 0) }
@@ -57,12 +70,15 @@ pub data Room { pages: Pages, capped_by: GroupId? = none }
 
 // All of a pool's groups. The pool tells it how many pages are free, and what each file uses.
 pub type Groups {
-  by_id: Map<GroupId, Group> = Map(),
-  members: Map<FileId, GroupId> = Map(),
+  pub readonly by_id: Map<GroupId, Group> = Map(),
+  pub readonly members: Map<FileId, GroupId> = Map(),
 
   // The total for all the groups, so that a prepare needn't visit them.
   pub readonly kept: Pages = 0,
 }
+  claim @kept == @by_id.values().sum(group => group.kept())
+  claim every _, id in @members { @by_id.has(id) }
+  claim every id, group in @by_id { group.file_count == @members.values().count_of(id) }
 
 pub fn Groups.new() -> Groups { Groups {} }
 
@@ -71,6 +87,10 @@ pub fn Groups.get(self, id: GroupId) -> Group? { @by_id.get(id) }
 pub fn Groups.group_of(self, file: FileId) -> GroupId? { @members.get(file) }
 
 pub fn Groups.room(self, file: FileId, free: Pages) -> Room {
+  proved require @kept <= free
+  proved require every _, group in @by_id { group.used() + free <= Int.max_value() }
+  claim @can_take(file, result.pages, free) and not @can_take(file, result.pages + 1, free)
+
   id = @group_of(file) else return Room { pages: free - @kept }
   group = @by_id[id]
   available = free - @kept + group.kept()
@@ -91,6 +111,27 @@ pub fn Groups.report(self) -> List<GroupReport> {
 
 // Adds to the counts of the file's group, if it has one. Pages that come back are negative.
 pub fn Groups.add_use(edit self, file: FileId, charged: Int = 0, pending: Int = 0) {
+  proved require if @members.get(file) is some(id) and @by_id.get(id) is some(group) {
+    group.charged + charged >= 0
+      and group.pending + pending >= 0
+      and group.used() + charged + pending <= group.limits.most()
+  }
+
+  proved require @kept - charged - pending <= Int.max_value()
+  claim identical(@members, old @members)
+  claim every id: GroupId {
+    if (old @by_id).get(id) is some(was) {
+      @by_id.get(id) is some(now)
+        and now.limits == was.limits
+        and now.charged == was.charged + (if @members.get(file) == id { charged } else { 0 })
+        and now.pending == was.pending + (if @members.get(file) == id { pending } else { 0 })
+    } else {
+      not @by_id.has(id)
+    }
+  }
+
+  claim @kept - @kept_for(file) == old @kept - (old self).kept_for(file)
+
   id = @group_of(file) else return
   edit group = @by_id[id]
   @kept -= group.kept()
@@ -100,6 +141,8 @@ pub fn Groups.add_use(edit self, file: FileId, charged: Int = 0, pending: Int = 
 }
 
 pub fn Groups.set_limits(edit self, id: GroupId, limits: Limits, free: Pages) fails GroupRefusal {
+  proved require @kept <= free
+
   before = @get(id) else Group { limits: Limits { minimum: 0 } }
   if limits.cap is some(cap) {
     if limits.minimum > cap { fail :minimum_above_cap }
@@ -123,6 +166,35 @@ pub fn Groups.move_file(
   pending: Pages,
   free: Pages,
 ) fails GroupRefusal {
+  proved require @kept <= free and free + charged + pending <= Int.max_value()
+  proved require if @group_of(file) is some(id) and @get(id) is some(group) {
+    charged <= group.charged and pending <= group.pending
+  }
+
+  proved require if to is some(id) and @group_of(file) != id and @get(id) is some(group) {
+    group.used() + charged + pending <= Int.max_value()
+  }
+
+  claim @kept <= free
+  claim if fails { identical(self, old self) }
+  claim if succeeds { @members.get(file) == to }
+  claim every other: FileId {
+    other == file or @members.get(other) == (old @members).get(other)
+  }
+
+  claim every id: GroupId {
+    if (old @by_id).get(id) is some(was) {
+      @by_id.get(id) is some(now)
+        and now.limits == was.limits
+        and now.charged - (if @members.get(file) == id { charged } else { 0 })
+          == was.charged - (if (old @members).get(file) == id { charged } else { 0 })
+        and now.pending - (if @members.get(file) == id { pending } else { 0 })
+          == was.pending - (if (old @members).get(file) == id { pending } else { 0 })
+    } else {
+      not @by_id.has(id)
+    }
+  }
+
   from = @group_of(file)
   if from == to { return }
 
@@ -160,4 +232,18 @@ pub fn Groups.remove(edit self, id: GroupId) fails GroupRefusal {
   if group.file_count > 0 { fail :has_files }
   @by_id.swap_remove(id)
   @kept -= group.kept()
+}
+
+// How many pages are kept for the file's group, if it has one.
+pub spec fn Groups.kept_for(self, file: FileId) -> Int {
+  if @members.get(file) is some(id) and @by_id.get(id) is some(group) { group.kept() } else { 0 }
+}
+
+// Whether a file can have this many more pages, without passing its group's cap or taking any that
+// are kept for another group.
+pub spec fn Groups.can_take(self, file: FileId, pages: Int, free: Int) -> Bool {
+  pages <= free - (@kept - @kept_for(file))
+    and if @members.get(file) is some(id) and @by_id.get(id) is some(group) {
+      group.charged + group.pending + pages <= group.limits.most()
+    }
 }

@@ -150,6 +150,8 @@ pub fn PageSet.add_all(edit self, other: PageSet) {
   claim every page: Int { @has(page) == ((old self).has(page) or other.has(page)) }
 
   claim old @size <= @size <= old @size + other.size
+  claim @size + count_pages(page => (old self).has(page) and other.has(page))
+    == old @size + other.size
 
   ranges = other.ranges()
   for at, range in ranges {

@@ -68,6 +68,15 @@ pub unique type Pool {
     }
   }
 
+  // Each page that's kept for a group is really there.
+  claim @charged + @pending + @groups.kept <= @size
+
+  // A group's counts are the sums for its files.
+  claim every id, group in @groups.by_id { group.charged == charged_to(id, @groups.members, @maps) }
+  claim every id, group in @groups.by_id {
+    group.pending == pending_for(id, @groups.members, @holds)
+  }
+
 // A prepared range, which has to be passed to `commit` or `abort` on the pool that prepared it.
 pub unique type Reservation {
   id: Int,
@@ -179,7 +188,11 @@ pub fn Pool.free(self) -> Pages {
 pub fn Pool.kept(self) -> Pages { @groups.kept }
 
 // Returns how many more pages can be prepared for this file.
-pub fn Pool.room(self, file: FileId) -> Pages { @groups.room(file, @free()).pages }
+pub fn Pool.room(self, file: FileId) -> Pages {
+  claim @groups.can_take(file, result, @free()) and not @groups.can_take(file, result + 1, @free())
+
+  @groups.room(file, @free()).pages
+}
 
 // Returns the group that a file is in, if any.
 pub fn Pool.group_of(self, file: FileId) -> GroupId? { @groups.group_of(file) }
@@ -325,6 +338,8 @@ pub fn Pool.prepare<E>(
   counted = @needed_pages(file, range, is_resident, edit answers)
   reservation = Reservation { id: @next_id, file, range, counted: counted.size }
 
+  prove @groups.can_take(file, counted.size, @free())
+
   // This rules out the panic below. A plain sum won't do, as a generic's guards can't use claims.
   prove @pending + counted.size <= @size
   @pending = @pending.checked_add(counted.size) else panic("the count fits in the free pages")
@@ -390,6 +405,13 @@ pub fn Pool.commit(edit self, take reservation: Reservation) -> ignorable Receip
   size_before = map.size
   map.add_all(hold.counted)
   added = map.size - size_before
+  prove hold.counted.size - added == overlap
+  prove every id: GroupId {
+    charged_to(id, @groups.members, @maps)
+      == charged_to(id, @groups.members, old @maps)
+        + (if @groups.members.get(file) == id { added } else { 0 })
+  }
+
   @charged += added
   @groups.add_use(hold.file, charged: added)
   surplus = hold.counted.size - added
@@ -474,16 +496,33 @@ pub fn Pool.set_limits(edit self, id: GroupId, limits: Limits) fails GroupRefusa
 // with it, and its open reservations can be finished as before.
 pub fn Pool.move_file(edit self, file: FileId, to: GroupId?) fails GroupRefusal {
   charged = @maps.get(file)?.size else 0
-  var pending = 0
-  for _, hold in @holds {
-    if hold.file == file { pending += hold.counted.size }
-  }
+  pending = @pending_pages(file)
 
+  spec before = @groups.members
+  proof file_is_part_of_its_group(file, before, @maps, @holds)
   @groups.move_file(file, to, charged, pending, @free())
+  proof sums_follow_a_move(file, before, @groups.members, @maps, @holds)
 }
 
 // Removes a group that has no file.
 pub fn Pool.remove_group(edit self, id: GroupId) fails GroupRefusal { @groups.remove(id) }
+
+// Returns how many pages the file's open reservations counted.
+fn Pool.pending_pages(self, file: FileId) -> Pages {
+  claim result == pending_in(file, @holds)
+
+  prove pending_in(file, @holds) <= @pending
+  var pages = 0
+  for _, hold in @holds {
+    invariant pages + _rest.entry_list()
+        .sum(later => if later.value.file == file { later.value.counted.size } else { 0 })
+      == pending_in(file, @holds)
+
+    if hold.file == file { pages += hold.counted.size }
+  }
+
+  pages
+}
 
 // Takes a range out of the file's map, and returns how many pages left it. The open reservations
 // that rely on those pages have to be stale by now.
@@ -496,7 +535,14 @@ fn Pool.release(edit self, file: FileId, range: PageRange) -> Pages {
   size_before = map.size
   map.remove(range)
   released = size_before - map.size
+  prove released >= 0
   if map.size == 0 { @maps.swap_remove(file) }
+  prove every id: GroupId {
+    charged_to(id, @groups.members, @maps)
+      == charged_to(id, @groups.members, old @maps)
+        - (if @groups.members.get(file) == id { released } else { 0 })
+  }
+
   @charged -= released
   @groups.add_use(file, charged: -released)
   released
@@ -512,6 +558,9 @@ fn Hold.relies_on_any(self, hole: PageRange) -> Bool {
 // Finishes a reservation, and frees the pages that were set aside for it.
 fn Pool.close(edit self, take reservation: Reservation) -> Hold {
   claim @charged == old @charged and @pending == old @pending - result.counted.size
+
+  // The file has room for those pages again, which is why groups never make a commit fail.
+  claim @groups.can_take(result.file, result.counted.size, @free())
 
   Reservation { id, file, range, counted } = take reservation
   is_ours = @holds.get(id) is some(found)
@@ -658,6 +707,25 @@ pub spec fn Pool.page_count(self, file: FileId) -> Int {
   if @maps.get(file) is some(map) { map.size } else { 0 }
 }
 
+// How many pages are in the maps of a group's files.
+spec fn charged_to(id: GroupId, members: Map<FileId, GroupId>, maps: Map<FileId, PageSet>) -> Int {
+  maps.entry_list().sum(entry => if members.get(entry.key) == id { entry.value.size } else { 0 })
+}
+
+// How many pages the open reservations of a group's files counted, whether or not they're stale.
+spec fn pending_for(id: GroupId, members: Map<FileId, GroupId>, holds: Map<Int, Hold>) -> Int {
+  holds.values().sum(hold => if members.get(hold.file) == id { hold.counted.size } else { 0 })
+}
+
+// The same two counts for one file.
+spec fn charged_in(file: FileId, maps: Map<FileId, PageSet>) -> Int {
+  if maps.get(file) is some(map) { map.size } else { 0 }
+}
+
+spec fn pending_in(file: FileId, holds: Map<Int, Hold>) -> Int {
+  holds.values().sum(hold => if hold.file == file { hold.counted.size } else { 0 })
+}
+
 // Whether the pool is waiting for this reservation to be committed or aborted.
 pub spec fn Pool.is_open(self, reservation: Reservation) -> Bool {
   @holds.get(reservation.id) is some(hold)
@@ -716,4 +784,65 @@ spec fn only_went_stale(
       and identical(now, Hold { ..hold, is_stale: now.is_stale })
       and now.is_stale == (hold.is_stale or is_spoiled(hold))
   }
+}
+
+// The rest are lemmas, for the proof that a move keeps each group's counts right.
+
+proof fn one_file_sum(file: FileId, maps: Map<FileId, PageSet>) {
+  claim maps.entry_list().sum(entry => if entry.key == file { entry.value.size } else { 0 })
+    == charged_in(file, maps)
+}
+
+// A file's pages are among its group's, and are apart from any other group's.
+proof fn file_is_part_of_its_group(
+  file: FileId,
+  members: Map<FileId, GroupId>,
+  maps: Map<FileId, PageSet>,
+  holds: Map<Int, Hold>,
+) {
+  claim charged_in(file, maps) <= maps.values().sum(map => map.size)
+  claim pending_in(file, holds) <= holds.values().sum(hold => hold.counted.size)
+  claim every id: GroupId {
+    if members.get(file) == id {
+      charged_in(file, maps) <= charged_to(id, members, maps)
+    } else {
+      charged_in(file, maps) + charged_to(id, members, maps) <= maps.values().sum(map => map.size)
+    }
+  }
+
+  claim every id: GroupId {
+    if members.get(file) == id {
+      pending_in(file, holds) <= pending_for(id, members, holds)
+    } else {
+      pending_in(file, holds) + pending_for(id, members, holds)
+        <= holds.values().sum(hold => hold.counted.size)
+    }
+  }
+
+  one_file_sum(file, maps)
+}
+
+// If one file changes groups, its pages leave the one's sums and join the other's.
+proof fn sums_follow_a_move(
+  file: FileId,
+  before: Map<FileId, GroupId>,
+  after: Map<FileId, GroupId>,
+  maps: Map<FileId, PageSet>,
+  holds: Map<Int, Hold>,
+) {
+  require every other: FileId { other == file or after.get(other) == before.get(other) }
+  claim every id: GroupId {
+    charged_to(id, after, maps) - (if after.get(file) == id { charged_in(file, maps) } else { 0 })
+      == charged_to(id, before, maps)
+        - (if before.get(file) == id { charged_in(file, maps) } else { 0 })
+  }
+
+  claim every id: GroupId {
+    pending_for(id, after, holds)
+        - (if after.get(file) == id { pending_in(file, holds) } else { 0 })
+      == pending_for(id, before, holds)
+        - (if before.get(file) == id { pending_in(file, holds) } else { 0 })
+  }
+
+  one_file_sum(file, maps)
 }
