@@ -8,9 +8,6 @@ pub type GroupId = distinct u64
 
 pub data Limits { minimum: Pages, cap: Pages? = none }
 
-// The largest use that the limits allow.
-pub spec fn Limits.most(self) -> Int { @cap else Int.max_value() }
-
 // Why a change to the groups was refused.
 pub table GroupRefusal | reason: Str {
   unknown_group        | "there's no such group"
@@ -35,15 +32,11 @@ pub type Group {
   claim @limits.minimum <= @limits.most()
 
 // Returns the group's use, which its limits apply to.
-pub fn Group.used(self) -> Pages {
-  claim result == @charged + @pending
-
-  @charged + @pending
-}
+pub fn Group.used(self) -> Pages { @charged + @pending }
 
 // Returns how many of the pool's free pages only this group's files can have.
 pub fn Group.kept(self) -> Pages {
-  claim result == max(@limits.minimum - @charged - @pending, 0)
+  claim result == shortfall(@limits, @charged + @pending)
 
   @kept_at(@used())
 }
@@ -103,10 +96,51 @@ pub fn Groups.room(self, file: FileId, free: Pages) -> Room {
 
 // Returns every group in order of id.
 pub fn Groups.report(self) -> List<GroupReport> {
-  files = @members.keys().sorted().group_by(file => @members[file])
+  claim every entry in result { @by_id.get(entry.id) == entry.group }
+  claim every id, _ in @by_id {
+    any entry in result { entry.id == id }
+  }
+
+  claim every j in 0..result.size {
+    every i in 0..j { result[i].id < result[j].id }
+  }
+
+  claim every entry in result { @are_files_of(entry.id, entry.files) }
+
+  files = @files_by_group()
   @by_id.keys()
     .sorted()
     .map(id => GroupReport { id, group: @by_id[id], files: files.get(id) else [] })
+}
+
+fn Groups.files_by_group(self) -> Map<GroupId, List<FileId>> {
+  claim every id: GroupId { @are_files_of(id, result.get(id) else []) }
+
+  in_order = @members.keys().sorted()
+  prove every j in 0..in_order.size {
+    every i in 0..j { in_order[i] < in_order[j] }
+  }
+
+  var files = Map<GroupId, List<FileId>>()
+  for at, file in in_order {
+    invariant every id, list in files {
+      every each in list { @members.get(each) == id and in_order[..at].has(each) }
+    }
+
+    invariant every each in in_order[..at] {
+      files.get(@members[each]) is some(list) and list.has(each)
+    }
+
+    invariant every _, list in files {
+      every j in 0..list.size {
+        every i in 0..j { list[i] < list[j] }
+      }
+    }
+
+    files.get_or_insert(@members[file], []).push(file)
+  }
+
+  files
 }
 
 // Adds to the counts of the file's group, if it has one. Pages that come back are negative.
@@ -175,8 +209,11 @@ pub fn Groups.move_file(
     group.used() + charged + pending <= Int.max_value()
   }
 
+  spec expected = (old self).refusal_of_move(file, to, charged + pending, free)
+
+  claim if fails GroupRefusal(reason) { expected == reason } else { expected is none }
   claim @kept <= free
-  claim if fails { identical(self, old self) }
+  claim if fails or to == (old @members).get(file) { identical(self, old self) }
   claim if succeeds { @members.get(file) == to }
   claim every other: FileId {
     other == file or @members.get(other) == (old @members).get(other)
@@ -212,6 +249,8 @@ pub fn Groups.move_file(
     kept += group.kept_at(group.used() - charged - pending) - group.kept()
   }
 
+  proof only_two_groups_change(self, from, to, charged + pending)
+  prove kept == @kept_after_move(from, to, charged + pending)
   if kept > free { fail :too_few_free }
 
   if from is some(id) {
@@ -234,6 +273,50 @@ pub fn Groups.remove(edit self, id: GroupId) fails GroupRefusal {
   @kept -= group.kept()
 }
 
+// The claims above are written in terms of these definitions, which are never compiled.
+
+// The largest use that the limits allow.
+pub spec fn Limits.most(self) -> Int { @cap else Int.max_value() }
+
+// How far a use falls short of the minimum.
+pub spec fn shortfall(limits: Limits, used: Int) -> Int {
+  if used < limits.minimum { limits.minimum - used } else { 0 }
+}
+
+// Whether these are all of a group's files and no others, in order of id.
+spec fn Groups.are_files_of(self, id: GroupId, files: [FileId]) -> Bool {
+  (every file: FileId { files.has(file) == (@members.get(file) == id) })
+    and every j in 0..files.size {
+      every i in 0..j { files[i] < files[j] }
+    }
+}
+
+// The first reason to refuse a move of a file that uses this many pages, if there is one.
+pub spec fn Groups.refusal_of_move(
+  self,
+  file: FileId,
+  to: GroupId?,
+  moved: Int,
+  free: Int,
+) -> GroupRefusal? {
+  from = @members.get(file)
+  if from == to { return none }
+  if to is some(id) {
+    group = @by_id.get(id) else return :unknown_group
+    if group.limits.cap is some(cap) and group.used() + moved > cap { return :use_above_cap }
+  }
+
+  if @kept_after_move(from, to, moved) > free { :too_few_free } else { none }
+}
+
+// How many pages would be kept in all if this much use went from one group to another.
+spec fn Groups.kept_after_move(self, from: GroupId?, to: GroupId?, moved: Int) -> Int {
+  @by_id.entry_list().sum(entry => {
+    change = (if to == entry.key { moved } else { 0 }) - (if from == entry.key { moved } else { 0 })
+    shortfall(entry.value.limits, entry.value.used() + change)
+  })
+}
+
 // How many pages are kept for the file's group, if it has one.
 pub spec fn Groups.kept_for(self, file: FileId) -> Int {
   if @members.get(file) is some(id) and @by_id.get(id) is some(group) { group.kept() } else { 0 }
@@ -246,4 +329,32 @@ pub spec fn Groups.can_take(self, file: FileId, pages: Int, free: Int) -> Bool {
     and if @members.get(file) is some(id) and @by_id.get(id) is some(group) {
       group.charged + group.pending + pages <= group.limits.most()
     }
+}
+
+// How many more pages would be kept for a group, if any, if its use changed by this much.
+spec fn Groups.extra_kept(self, id: GroupId?, change: Int) -> Int {
+  if id is some(known) and @by_id.get(known) is some(group) {
+    shortfall(group.limits, group.used() + change) - group.kept()
+  } else {
+    0
+  }
+}
+
+proof fn only_two_groups_change(groups: Groups, from: GroupId?, to: GroupId?, moved: Int) {
+  require from != to
+  claim groups.kept_after_move(from, to, moved)
+    == groups.kept + groups.extra_kept(from, -moved) + groups.extra_kept(to, moved)
+
+  only_one_group_changes(groups, from, -moved)
+  only_one_group_changes(groups, to, moved)
+}
+
+proof fn only_one_group_changes(groups: Groups, id: GroupId?, change: Int) {
+  claim groups.extra_kept(id, change) == groups.by_id.entry_list().sum(entry => {
+    if id == entry.key {
+      shortfall(entry.value.limits, entry.value.used() + change) - entry.value.kept()
+    } else {
+      0
+    }
+  })
 }

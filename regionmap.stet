@@ -7,7 +7,7 @@ pub module
 
 must only panic explicitly
 
-import ./groups { Groups, Room }
+import ./groups { Groups, Room, shortfall }
 import ./pages { PageSet, count_pages }
 
 pub type Pages = pages.Pages
@@ -75,6 +75,14 @@ pub unique type Pool {
   claim every id, group in @groups.by_id { group.charged == charged_to(id, @groups.members, @maps) }
   claim every id, group in @groups.by_id {
     group.pending == pending_for(id, @groups.members, @holds)
+  }
+
+  // The groups only change when they're asked to.
+  claim every pub method except [move_file] { identical(@groups.members, old @groups.members) }
+  claim every pub method except [set_limits, remove_group] {
+    every id: GroupId {
+      @groups.by_id.get(id)?.limits == (old @groups).by_id.get(id)?.limits
+    }
   }
 
 // A prepared range, which has to be passed to `commit` or `abort` on the pool that prepared it.
@@ -173,6 +181,7 @@ Stale is Shown {
 
 pub fn Pool.new(size: Pages) -> Pool {
   claim result.size == size and result.free() == size and result.surplus_returned == 0
+  claim result.groups.by_id.is_empty() and result.groups.members.is_empty()
 
   Pool { size }
 }
@@ -185,20 +194,41 @@ pub fn Pool.free(self) -> Pages {
 }
 
 // Returns how many of the free pages are kept for groups that are below their minimums.
-pub fn Pool.kept(self) -> Pages { @groups.kept }
+pub fn Pool.kept(self) -> Pages {
+  claim result == @groups.by_id.values().sum(group => shortfall(group.limits, group.used()))
+  claim result <= @free()
+
+  @groups.kept
+}
 
 // Returns how many more pages can be prepared for this file.
 pub fn Pool.room(self, file: FileId) -> Pages {
-  claim @groups.can_take(file, result, @free()) and not @groups.can_take(file, result + 1, @free())
+  claim result
+    == min(@free() - @kept_for_all_but(@group_of(file)), @cap_left(file) else Int.max_value())
+  claim if @groups.by_id.is_empty() { result == @free() }
+  claim @groups.can_take(file, result, @free())
 
   @groups.room(file, @free()).pages
 }
 
 // Returns the group that a file is in, if any.
-pub fn Pool.group_of(self, file: FileId) -> GroupId? { @groups.group_of(file) }
+pub fn Pool.group_of(self, file: FileId) -> GroupId? {
+  claim if result is some(id) { @group(id) is not none }
+
+  @groups.group_of(file)
+}
 
 // Returns a group's limits and counts, or none if there's no such group.
-pub fn Pool.group(self, id: GroupId) -> Group? { @groups.get(id) }
+pub fn Pool.group(self, id: GroupId) -> Group? {
+  claim (result is none) == not @groups.by_id.has(id)
+  claim if result is some(group) {
+    group.charged == charged_to(id, @groups.members, @maps)
+      and group.pending == pending_for(id, @groups.members, @holds)
+      and if group.limits.cap is some(cap) { group.charged + group.pending <= cap }
+  }
+
+  @groups.get(id)
+}
 
 // Returns a file's reserved ranges in ascending order, with neighbors merged.
 pub fn Pool.ranges(self, file: FileId) -> List<PageRange> {
@@ -232,6 +262,7 @@ pub fn Pool.is_reserved(self, file: FileId, page: Int) -> Bool {
 pub fn Pool.report(self) -> Report {
   claim result.size == @size and result.charged == @charged and result.pending == @pending
   claim result.free == @free() and result.surplus_returned == @surplus_returned
+  claim result.kept == @kept() and result.groups == @groups.report()
   claim every entry in result.files { entry.ranges == @ranges(entry.file) }
   claim every entry in result.files { entry.ranges.size > 0 }
   claim every j in 0..result.files.size {
@@ -287,7 +318,18 @@ pub fn Pool.prepare<E>(
   }
 
   claim if fails { identical(self, old self) }
-  claim if fails Exhausted { free, capped_by: _ } { free == @room(file) }
+  claim if fails Exhausted { free, capped_by } {
+    free == @room(file)
+      and capped_by == if @cap_left(file) == free { @group_of(file) } else { none }
+  }
+
+  // A group can always get its minimum, whatever other files have done.
+  claim if (old self).group_of(file) is some(id)
+      and (old self).group(id) is some(group)
+      and (every page in range.start..range.end { is_resident(page) returns _ }) {
+    if group.used() + needed <= group.limits.minimum { succeeds }
+  }
+
   claim if succeeds {
     result.file == file
       and result.range == range
@@ -489,12 +531,50 @@ pub fn Pool.truncate(edit self, file: FileId, new_size: Pages) -> ignorable Page
 
 // Sets a group's minimum and cap, and creates the group if it's new.
 pub fn Pool.set_limits(edit self, id: GroupId, limits: Limits) fails GroupRefusal {
+  spec used = (old self).group(id)?.used() else 0
+  spec kept = (old self).kept_for_all_but(id) + shortfall(limits, used)
+
+  claim if limits.cap is some(cap) and limits.minimum > cap {
+    fails :minimum_above_cap
+  } else if limits.cap is some(cap) and used > cap {
+    fails :use_above_cap
+  } else if kept > (old self).free() {
+    fails :too_few_free
+  } else {
+    succeeds and @group(id)?.limits == limits and @kept() == kept
+  }
+
+  claim if fails { identical(self, old self) }
+  claim identical(@maps, old @maps) and identical(@holds, old @holds)
+  claim every other: GroupId { other == id or @group(other) == (old self).group(other) }
+  claim never panics
+  claim terminates
+
   @groups.set_limits(id, limits, @free())
 }
 
 // Puts a file in a group, or takes it out of any if `to` is none. Its charged and pending pages go
 // with it, and its open reservations can be finished as before.
 pub fn Pool.move_file(edit self, file: FileId, to: GroupId?) fails GroupRefusal {
+  spec moved = charged_in(file, old @maps) + pending_in(file, old @holds)
+  spec expected = (old @groups).refusal_of_move(file, to, moved, (old self).free())
+
+  claim if fails GroupRefusal(reason) {
+    expected == reason
+  } else {
+    expected is none and @group_of(file) == to
+  }
+
+  claim if to == (old self).group_of(file) { identical(self, old self) }
+  claim if fails { identical(self, old self) }
+  claim identical(@maps, old @maps) and identical(@holds, old @holds)
+  claim every other: FileId {
+    other == file or @group_of(other) == (old self).group_of(other)
+  }
+
+  claim never panics
+  claim terminates
+
   charged = @maps.get(file)?.size else 0
   pending = @pending_pages(file)
 
@@ -505,7 +585,23 @@ pub fn Pool.move_file(edit self, file: FileId, to: GroupId?) fails GroupRefusal 
 }
 
 // Removes a group that has no file.
-pub fn Pool.remove_group(edit self, id: GroupId) fails GroupRefusal { @groups.remove(id) }
+pub fn Pool.remove_group(edit self, id: GroupId) fails GroupRefusal {
+  claim if (old self).group(id) is none {
+    fails :unknown_group
+  } else if any _, each in (old @groups).members { each == id } {
+    fails :has_files
+  } else {
+    succeeds and @group(id) is none
+  }
+
+  claim if fails { identical(self, old self) }
+  claim identical(@maps, old @maps) and identical(@holds, old @holds)
+  claim every other: GroupId { other == id or @group(other) == (old self).group(other) }
+  claim never panics
+  claim terminates
+
+  @groups.remove(id)
+}
 
 // Returns how many pages the file's open reservations counted.
 fn Pool.pending_pages(self, file: FileId) -> Pages {
@@ -615,8 +711,15 @@ fn Pool.needed_pages<E>(
     }
   }
 
-  claim if fails Exhausted { free, capped_by: _ } {
-    free == @room(file) and count_pages(page => answers.get(page) == false) > free
+  claim if fails Exhausted { free, capped_by } {
+    free == @room(file)
+      and count_pages(page => answers.get(page) == false) > free
+      and capped_by == if @cap_left(file) == free { @group_of(file) } else { none }
+  }
+
+  // No lookup can get a group refused within its minimum.
+  claim if fails Exhausted(_) and @group_of(file) is some(id) and @group(id) is some(group) {
+    group.used() + count_pages(page => answers.get(page) == false) > group.limits.minimum
   }
 
   Room { pages: room, capped_by } = @groups.room(file, @free())
@@ -705,6 +808,22 @@ pub spec fn Pool.has(self, file: FileId, page: Int) -> Bool {
 // How many pages are in the file's map.
 pub spec fn Pool.page_count(self, file: FileId) -> Int {
   if @maps.get(file) is some(map) { map.size } else { 0 }
+}
+
+// How many pages are kept for every group but this one, if any.
+pub spec fn Pool.kept_for_all_but(self, id: GroupId?) -> Int {
+  @groups.by_id.entry_list().sum(entry => {
+    if id == entry.key { 0 } else { shortfall(entry.value.limits, entry.value.used()) }
+  })
+}
+
+// The cap of the file's group less that group's use, or none if no cap applies.
+pub spec fn Pool.cap_left(self, file: FileId) -> Int? {
+  if @group_of(file) is some(id) and @group(id) is some(group) and group.limits.cap is some(cap) {
+    cap - group.used()
+  } else {
+    none
+  }
 }
 
 // How many pages are in the maps of a group's files.
