@@ -1,6 +1,6 @@
 // This file is only here for its proofs, and the package's users can't import it.
 
-import ./regionmap { FileId, PageRange, Pages, Pool, Reservation }
+import ./regionmap { FileId, GroupId, Limits, PageRange, Pages, Pool, Reservation }
 
 pub data Unreadable {}
 
@@ -42,6 +42,9 @@ pub type Call =
   | abort(Int)
   | punch_hole(FileId, PageRange)
   | truncate(FileId, Pages)
+  | set_limits(GroupId, Limits)
+  | move_file(FileId, GroupId?)
+  | remove_group(GroupId)
 
 // Makes any calls at all on a new pool, and returns it with the reservations that are still open.
 // It accepts each of its own reservations, whatever calls came in between.
@@ -108,5 +111,8 @@ fn make_call(edit pool: Pool, edit open: List<Reservation>, call: Call) {
     :abort(at) => if 0 <= at < open.size { pool.abort(open.remove(at)) }
     :punch_hole(file, hole) => pool.punch_hole(file, hole)
     :truncate(file, new_size) => pool.truncate(file, new_size)
+    :set_limits(id, limits) => pool.set_limits(id, limits) catch _ {}
+    :move_file(file, to) => pool.move_file(file, to) catch _ {}
+    :remove_group(id) => pool.remove_group(id) catch _ {}
   }
 }

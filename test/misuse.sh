@@ -143,4 +143,8 @@ for count in size charged pending surplus_returned next_id; do
 END
 done
 
+refused "setting the total that's kept for groups" private-field <<'END'
+  pool.groups.kept = 0
+END
+
 exit $status
