@@ -166,6 +166,7 @@ pub fn PageSet.add_all(edit self, other: PageSet) {
 // Removes the pages in the hole, which may shorten a range or split it in two.
 pub fn PageSet.remove(edit self, hole: PageRange) {
   claim every page: Int { @has(page) == ((old self).has(page) and not hole.has(page)) }
+  claim old @size - @size == count_pages(page => hole.has(page) and (old self).has(page))
 
   if hole.size() == 0 { return }
   while @range_from(hole.start) is some(next) and next.start < hole.end {

@@ -443,19 +443,8 @@ pub fn Pool.commit(edit self, take reservation: Reservation) -> ignorable Receip
   if hold.is_stale { fail Stale { file: hold.file, range: hold.range } }
   if hold.counted.size == 0 { return Receipt { added: 0, surplus: 0 } }
 
-  edit map = @maps.get_or_insert(hold.file, PageSet.new())
-  size_before = map.size
-  map.add_all(hold.counted)
-  added = map.size - size_before
+  added = @charge(hold.file, hold.counted)
   prove hold.counted.size - added == overlap
-  prove every id: GroupId {
-    charged_to(id, @groups.members, @maps)
-      == charged_to(id, @groups.members, old @maps)
-        + (if @groups.members.get(file) == id { added } else { 0 })
-  }
-
-  @charged += added
-  @groups.add_use(hold.file, charged: added)
   surplus = hold.counted.size - added
   @surplus_returned = @surplus_returned.checked_add(surplus) else counter_is_full()
   Receipt { added, surplus }
@@ -620,11 +609,46 @@ fn Pool.pending_pages(self, file: FileId) -> Pages {
   pages
 }
 
+// Adds pages to the file's map, and returns how many of them weren't there yet.
+fn Pool.charge(edit self, file: FileId, counted: PageSet) -> Pages {
+  proved require counted.size > 0 and @groups.can_take(file, counted.size, @free())
+  claim result
+    == counted.size - count_pages(page => (old self).has(file, page) and counted.has(page))
+  claim result <= counted.size and @charged == old @charged + result
+  claim every other: FileId {
+    every page: Int {
+      @has(other, page) == ((old self).has(other, page) or (other == file and counted.has(page)))
+    }
+  }
+
+  edit map = @maps.get_or_insert(file, PageSet.new())
+  size_before = map.size
+  map.add_all(counted)
+  added = map.size - size_before
+  prove every id: GroupId {
+    charged_to(id, @groups.members, @maps)
+      == charged_to(id, @groups.members, old @maps)
+        + (if @groups.members.get(file) == id { added } else { 0 })
+  }
+
+  @charged += added
+  @groups.add_use(file, charged: added)
+  added
+}
+
 // Takes a range out of the file's map, and returns how many pages left it. The open reservations
 // that rely on those pages have to be stale by now.
 fn Pool.release(edit self, file: FileId, range: PageRange) -> Pages {
   proved require every _, hold in @holds {
     hold.is_stale or hold.file != file or not hold.relies_on_any(range)
+  }
+
+  claim result == count_pages(page => range.has(page) and (old self).has(file, page))
+  claim @charged == old @charged - result
+  claim every other: FileId {
+    every page: Int {
+      @has(other, page) == ((old self).has(other, page) and not (other == file and range.has(page)))
+    }
   }
 
   edit map = @maps.get(file) else return 0
