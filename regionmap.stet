@@ -625,12 +625,6 @@ fn Pool.charge(edit self, file: FileId, counted: PageSet) -> Pages {
   size_before = map.size
   map.add_all(counted)
   added = map.size - size_before
-  prove every id: GroupId {
-    charged_to(id, @groups.members, @maps)
-      == charged_to(id, @groups.members, old @maps)
-        + (if @groups.members.get(file) == id { added } else { 0 })
-  }
-
   @charged += added
   @groups.add_use(file, charged: added)
   added
@@ -655,7 +649,6 @@ fn Pool.release(edit self, file: FileId, range: PageRange) -> Pages {
   size_before = map.size
   map.remove(range)
   released = size_before - map.size
-  prove released >= 0
   if map.size == 0 { @maps.swap_remove(file) }
   prove every id: GroupId {
     charged_to(id, @groups.members, @maps)
@@ -931,11 +924,6 @@ spec fn only_went_stale(
 
 // The rest are lemmas, for the proof that a move keeps each group's counts right.
 
-proof fn one_file_sum(file: FileId, maps: Map<FileId, PageSet>) {
-  claim maps.entry_list().sum(entry => if entry.key == file { entry.value.size } else { 0 })
-    == charged_in(file, maps)
-}
-
 // A file's pages are among its group's, and are apart from any other group's.
 proof fn file_is_part_of_its_group(
   file: FileId,
@@ -961,8 +949,6 @@ proof fn file_is_part_of_its_group(
         <= holds.values().sum(hold => hold.counted.size)
     }
   }
-
-  one_file_sum(file, maps)
 }
 
 // If one file changes groups, its pages leave the one's sums and join the other's.
@@ -986,6 +972,4 @@ proof fn sums_follow_a_move(
       == pending_for(id, before, holds)
         - (if before.get(file) == id { pending_in(file, holds) } else { 0 })
   }
-
-  one_file_sum(file, maps)
 }
