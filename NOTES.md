@@ -1,5 +1,8 @@
 # Notes
 
+## Open question
+- May a shrink give up free pages that are kept for a group? The ticket on resizing says that it gives up "free pages, as many as it takes", and kept pages count as free. But that would break rule 12, which the ticket doesn't name. So for now it may not, and the smallest size is `charged + pending + kept`. To go lower, an operator first lowers a minimum.
+
 ## Rules that must always hold
 1. A commit charges what its prepare counted, less what other commits reserved in between and is still reserved. That overlap goes back to the pool, so no page is paid for twice.
 2. Once a commit succeeds, every page of its range is reserved, or was resident when it was prepared.
@@ -12,10 +15,12 @@
 9. A prepare can't change what its lookup reports. It asks about a page once at most, and goes by that answer.
 10. After a truncate, no reservation that was prepared before it ever puts a page at or past the new size into that file's map.
 11. A commit is refused only if a truncate reached its range, or a hole took a page that its prepare skipped. The whole charge then goes back. Groups never make a commit fail.
-12. A group can always get its minimum: a prepare that leaves its use at or below the minimum is never refused for want of pages. So no more pages are ever kept than are free.
+12. A group can always get its minimum: a prepare that leaves its use at or below the minimum is never refused for want of pages. So no more pages are ever kept than are free, even after a resize.
 13. No group's use ever exceeds its cap, and its counts always equal the sums for its files, stale reservations included.
 14. A file is in one group at most, and only a move changes which. Its charged and pending pages go with it.
 15. A refused change to the groups changes nothing, and gives the first reason that applies, in README.md's order.
+16. Only a resize changes the size. Afterward the size is exactly what was asked for, or the call was refused and nothing changed. It's refused only below `charged + pending + kept`, and gives that as the smallest size.
+17. A resize changes nothing but the size and the free count. So it never takes a page from a file or an open reservation, even a stale one, and never makes a commit fail.
 
 ## Other rules
 - An open reservation's charge is counted as `pending`, apart from `charged`, and its commit moves it there. So `charged + pending + free` is always the pool's size.
@@ -27,5 +32,6 @@
 - Ranges that touch are merged. An empty range reserves nothing, and an empty hole gives nothing back.
 - A report lists files in order of id, and leaves out those with no reserved page.
 - `surplus_returned` counts only what commits refunded for overlap, and not aborts, refused commits or holes.
-- `Exhausted` gives the room in its field `free`. Unless a cap sets the room, its text calls that "the pool's free pages", even if more are free but kept for other groups.
+- `Exhausted` gives the room in its field `free`. Its text names the cap if that sets the room. Otherwise it says "the 70 free pages not kept for other groups" if the room is less than the free count, and "the pool's 70 free pages" if it isn't.
 - The number of groups, and of files in a group, doesn't affect the time of a prepare, commit, abort, hole or truncate, beyond a lookup in a hash map.
+- A resize takes the same time however many files, groups and open reservations there are.
