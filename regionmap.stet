@@ -156,12 +156,17 @@ pub data Exhausted {
 
   // The file's group, if its cap sets the room.
   capped_by: GroupId? = none,
+
+  // Whether no cap sets the room, and more pages are free but kept for other groups.
+  is_rest_kept: Bool = false,
 }
 
 Exhausted is Shown {
   fn text(self) -> Text {
     if @capped_by is some(id) {
       "the range needs more than the {@free.with_noun("page")} left under group {u64(id)}'s cap"
+    } else if @is_rest_kept {
+      "the range needs more than the {@free.with_noun("free page")} not kept for other groups"
     } else {
       "the range needs more than the pool's {@free.with_noun("free page")}"
     }
@@ -318,9 +323,10 @@ pub fn Pool.prepare<E>(
   }
 
   claim if fails { identical(self, old self) }
-  claim if fails Exhausted { free, capped_by } {
+  claim if fails Exhausted { free, capped_by, is_rest_kept } {
     free == @room(file)
-      and capped_by == if @cap_left(file) == free { @group_of(file) } else { none }
+      and capped_by == (if @cap_left(file) == free { @group_of(file) } else { none })
+      and is_rest_kept == (capped_by is none and @kept_for_all_but(@group_of(file)) > 0)
   }
 
   // A group can always get its minimum, whatever other files have done.
@@ -728,10 +734,11 @@ fn Pool.needed_pages<E>(
     }
   }
 
-  claim if fails Exhausted { free, capped_by } {
+  claim if fails Exhausted { free, capped_by, is_rest_kept } {
     free == @room(file)
       and count_pages(page => answers.get(page) == false) > free
-      and capped_by == if @cap_left(file) == free { @group_of(file) } else { none }
+      and capped_by == (if @cap_left(file) == free { @group_of(file) } else { none })
+      and is_rest_kept == (capped_by is none and @kept_for_all_but(@group_of(file)) > 0)
   }
 
   // No lookup can get a group refused within its minimum.
@@ -779,7 +786,8 @@ fn Pool.needed_pages<E>(
           PageRange { start: run_start, end: page + 1 },
           each => answers.get(each) == false,
         )
-        fail Exhausted { free: room, capped_by }
+        is_rest_kept = capped_by is none and room < @free()
+        fail Exhausted { free: room, capped_by, is_rest_kept }
       }
     }
 

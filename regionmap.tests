@@ -81,8 +81,13 @@ test "a resident page is neither charged nor added to the map" {
 test "a range that doesn't fit is refused, and nothing changes" {
   var pool = Pool.new(5)
   pool.reserve(heap, 0, 2)
-  expect pool.reserve(heap, 0, 6) fails Exhausted { free: 3, capped_by: none }
-  expect pool.reserve(heap, 0, Int.max_value()) fails Exhausted { free: 3, capped_by: none }
+  expect pool.reserve(heap, 0, 6) fails Exhausted { free: 3, capped_by: none, is_rest_kept: false }
+  expect pool.reserve(heap, 0, Int.max_value()) fails Exhausted {
+    free: 3,
+    capped_by: none,
+    is_rest_kept: false,
+  }
+
   expect pool.counts() == (2, 0, 3)
   expect "{Exhausted { free: 3 }}" == "the range needs more than the pool's 3 free pages"
 }
@@ -217,7 +222,11 @@ test "a truncated file's reservation keeps its charge until it's finished" {
   var pool = Pool.new(10)
   stale = pool.must_prepare(orders, 0, 10)
   pool.truncate(orders, 0)
-  expect pool.reserve(FileId(8), 0, 1) fails Exhausted { free: 0, capped_by: none }
+  expect pool.reserve(FileId(8), 0, 1) fails Exhausted {
+    free: 0,
+    capped_by: none,
+    is_rest_kept: false,
+  }
 
   pool.abort(stale)
   next = pool.must_prepare(FileId(8), 0, 1)

@@ -21,6 +21,12 @@ fn must_prepare(edit pool: Pool, file: FileId, start: Pages, end: Pages) -> Rese
   pool.prepare(file, range(start, end), _ => false) catch e { panic("{e}") }
 }
 
+// What the refusal says if the file's first pages can't be reserved.
+fn refusal_text(edit pool: Pool, file: FileId, end: Pages) -> Text? {
+  reserve(edit pool, file, 0, end) catch e { return "{e}" }
+  none
+}
+
 // A group's charged, pending and kept pages, and its number of files.
 fn counts(pool: Pool, id: GroupId) -> (Int, Int, Int, Int)? {
   pool.group(id).map(group => (group.charged, group.pending, group.kept(), group.file_count))
@@ -36,7 +42,12 @@ fn new_pool() -> Pool {
 test "a group's minimum is kept from other files until the group is removed" {
   var pool = new_pool()
   expect pool.free() == 100 and pool.kept() == 30 and pool.room(scratch) == 70
-  expect reserve(edit pool, scratch, 0, 71) fails Exhausted { free: 70, capped_by: none }
+  expect reserve(edit pool, scratch, 0, 71) fails Exhausted {
+    free: 70,
+    capped_by: none,
+    is_rest_kept: true,
+  }
+
   reserve(edit pool, scratch, 0, 70)
 
   pool.move_file(log, none)
@@ -61,9 +72,19 @@ test "minimums can take up all the free pages, and no more" {
 test "a group gets its minimum after another file has taken all that it can" {
   var pool = new_pool()
   expect pool.room(log) == 50 and pool.room(scratch) == 70
-  expect reserve(edit pool, scratch, 0, 71) fails Exhausted { free: 70, capped_by: none }
+  expect reserve(edit pool, scratch, 0, 71) fails Exhausted {
+    free: 70,
+    capped_by: none,
+    is_rest_kept: true,
+  }
+
   reserve(edit pool, scratch, 0, 70)
-  expect reserve(edit pool, log, 0, 31) fails Exhausted { free: 30, capped_by: none }
+  expect reserve(edit pool, log, 0, 31) fails Exhausted {
+    free: 30,
+    capped_by: none,
+    is_rest_kept: false,
+  }
+
   reserve(edit pool, log, 0, 30)
   expect counts(pool, database) == (30, 0, 0, 1) and pool.free() == 0
 }
@@ -74,7 +95,11 @@ test "a group's files share its cap, and a report lists them" {
   pool.set_limits(sorts, Limits { minimum: 10 })
   reserve(edit pool, log, 0, 20)
   first = must_prepare(edit pool, FileId(8), 0, 25)
-  expect reserve(edit pool, log, 20, 26) fails Exhausted { free: 5, capped_by: some(database) }
+  expect reserve(edit pool, log, 20, 26) fails Exhausted {
+    free: 5,
+    capped_by: some(database),
+    is_rest_kept: false,
+  }
 
   second = pool.prepare(log, range(20, 26), page => page == 22) catch e { panic("{e}") }
   expect second.counted == 5
@@ -105,9 +130,44 @@ test "a report has groups and their files in order of number, even if nothing is
 test "a refusal names the group if its cap sets the room, even in a tie" {
   var pool = new_pool()
   reserve(edit pool, scratch, 0, 50)
-  expect reserve(edit pool, log, 0, 51) fails Exhausted { free: 50, capped_by: some(database) }
+  expect reserve(edit pool, log, 0, 51) fails Exhausted {
+    free: 50,
+    capped_by: some(database),
+    is_rest_kept: false,
+  }
+
   reserve(edit pool, scratch, 50, 51)
-  expect reserve(edit pool, log, 0, 51) fails Exhausted { free: 49, capped_by: none }
+  expect reserve(edit pool, log, 0, 51) fails Exhausted {
+    free: 49,
+    capped_by: none,
+    is_rest_kept: false,
+  }
+}
+
+test "a refusal mentions kept pages only if they're kept for other groups" {
+  var pool = new_pool()
+  expect refusal_text(edit pool, scratch, 71)
+    == "the range needs more than the 70 free pages not kept for other groups"
+
+  reserve(edit pool, scratch, 0, 60)
+  expect refusal_text(edit pool, log, 41) == "the range needs more than the pool's 40 free pages"
+}
+
+test "a refusal mentions another group's kept pages, unless the file's own cap sets the room" {
+  var pool = new_pool()
+  pool.set_limits(sorts, Limits { minimum: 50 })
+  expect refusal_text(edit pool, log, 51)
+    == "the range needs more than the 50 pages left under group 1's cap"
+
+  pool.set_limits(sorts, Limits { minimum: 69 })
+  expect refusal_text(edit pool, log, 32)
+    == "the range needs more than the 31 free pages not kept for other groups"
+  expect refusal_text(edit pool, scratch, 2)
+    == "the range needs more than the 1 free page not kept for other groups"
+
+  reserve(edit pool, scratch, 0, 1)
+  expect refusal_text(edit pool, scratch, 2)
+    == "the range needs more than the 0 free pages not kept for other groups"
 }
 
 test "a surplus and a hole are kept again while the group is below its minimum" {

@@ -81,7 +81,7 @@ fn Model.room(self, file: File) -> Exhausted {
     return Exhausted { free: cap - @used(group), capped_by: group }
   }
 
-  Exhausted { free: left }
+  Exhausted { free: left, is_rest_kept: left < @free() }
 }
 
 // The model makes a change to the groups on a copy of itself, and then looks at the outcome.
