@@ -44,7 +44,7 @@ pub unique type Pool {
   claim @charged + @pending <= @size
   claim every id, _ in @holds { id < @next_id }
   claim every _, map in @maps { map.size > 0 }
-  claim every pub method { @size == old @size }
+  claim every pub method except [resize] { @size == old @size }
   claim every pub method except [commit] { @surplus_returned == old @surplus_returned }
   claim every pub method except [prepare, commit] { counter_is_full never called }
 
@@ -182,6 +182,13 @@ Stale is Shown {
   fn text(self) -> Text {
     "pages {@range} of file {u64(@file)} were cut after they were prepared"
   }
+}
+
+// The pool can't shrink that far. `smallest` is the least size that it would accept now.
+pub data TooSmall { smallest: Pages }
+
+TooSmall is Shown {
+  fn text(self) -> Text { "the pool can't shrink below {@smallest.with_noun("page")}" }
 }
 
 pub fn Pool.new(size: Pages) -> Pool {
@@ -522,6 +529,14 @@ pub fn Pool.truncate(edit self, file: FileId, new_size: Pages) -> ignorable Page
   }
 
   @release(file, tail)
+}
+
+// Sets the pool's size. A shrink only gives up free pages, and none that are kept for a group, so
+// that each group can still get its minimum.
+pub fn Pool.resize(edit self, size: Pages) fails TooSmall {
+  smallest = @charged + @pending + @kept()
+  if size < smallest { fail TooSmall { smallest } }
+  @size = size
 }
 
 // Sets a group's minimum and cap, and creates the group if it's new.
