@@ -1,4 +1,4 @@
-// Tasks with files in different groups share one pool, while another task changes the groups.
+// Tasks with files in different groups share one pool, while another changes its groups or size.
 
 import regionmap { FileId, GroupId, Limits, PageRange, Pool, Reservation }
 import sim
@@ -9,7 +9,7 @@ const sorts = GroupId(2)
 const log = FileId(7)
 const scratch = FileId(9)
 
-shared port Memory = SharedPool { prepare, commit, delete, try_to_move, report }
+shared port Memory = SharedPool { prepare, commit, delete, try_to_move, shrink_toward, report }
 
 type SharedPool { pool: Pool }
 
@@ -28,7 +28,23 @@ fn SharedPool.try_to_move(edit self, file: FileId, to: GroupId?) {
   @pool.move_file(file, to) catch refusal { expect refusal is :use_above_cap }
 }
 
+// Takes back as many pages as it can, down to this size.
+fn SharedPool.shrink_toward(edit self, size: Size) {
+  @pool.resize(size) catch refusal {
+    @pool.resize(refusal.smallest) catch e { panic("{e}") }
+    expect @pool.room(scratch) == 0
+  }
+}
+
 fn SharedPool.report(self) -> regionmap.Report { @pool.report() }
+
+fn new_pool() -> Pool {
+  var pool = Pool.new(7)
+  pool.set_limits(database, Limits { minimum: 3 })
+  pool.set_limits(sorts, Limits { minimum: 0, cap: 2 })
+  pool.move_file(log, database)
+  pool
+}
 
 fn pause() { _ = tasks.sleep(Duration.from_ms(Sim.below(3))) }
 
@@ -46,11 +62,7 @@ fn grow(file: FileId, size: Size) -> Int {
 }
 
 test "a log gets its minimum while a sort takes all it can and moves in and out of a group" {
-  var pool = Pool.new(7)
-  pool.set_limits(database, Limits { minimum: 3 })
-  pool.set_limits(sorts, Limits { minimum: 0, cap: 2 })
-  pool.move_file(log, database)
-  with Memory = SharedPool { pool } {
+  with Memory = SharedPool { pool: new_pool() } {
     reserved = simulate(only: [], () => tasks.map_index(3, task => {
       pause()
       if task == 0 { return grow(log, 3) }
@@ -67,5 +79,23 @@ test "a log gets its minimum while a sort takes all it can and moves in and out 
 
     Memory.delete(log)
     expect Memory.report().kept == 3
+  }
+}
+
+test "a log gets its minimum, and every commit succeeds, while an operator takes pages back" {
+  with Memory = SharedPool { pool: new_pool() } {
+    reserved = simulate(only: [], () => tasks.map_index(3, task => {
+      pause()
+      if task == 0 { return grow(log, 3) }
+      if task == 1 { return grow(scratch, 7) }
+      Memory.shrink_toward(5)
+      pause()
+      Memory.shrink_toward(0)
+      0
+    }))
+
+    report = Memory.report()
+    expect reserved[0] == 3 and report.charged == reserved.sum()
+    expect report.size == report.charged
   }
 }

@@ -3,6 +3,7 @@
 import random
 import regionmap {
   Exhausted, FileId, GroupId, GroupRefusal, Limits, PageRange, Pool, Receipt, Reservation, Stale,
+  TooSmall,
 }
 
 const page_count = 12
@@ -10,6 +11,7 @@ const page_count = 12
 // A few short files and a few groups, so that calls often meet.
 type File = u8 where it < 3
 type GroupNumber = u64 where it < 3
+type PoolSize = Int where 0 <= it <= 40
 type Limit = Int where 0 <= it <= 25
 type Offset = Int where 0 <= it <= page_count
 type Span { file: File, from: Offset, to: Offset }
@@ -25,6 +27,7 @@ type Step =
   | set_limits(GroupNumber, Limit, Limit?)
   | move(File, GroupNumber?)
   | remove_group(GroupNumber)
+  | resize(PoolSize)
 
 type Page = (File, Int)
 type Promise { span: Span, counted: List<Page>, skipped: List<Page>, is_broken: Bool = false }
@@ -120,6 +123,18 @@ fn Model.remove_group(edit self, group: GroupId) -> GroupRefusal? {
   none
 }
 
+// A shrink gives up one free page at a time, for as long as each group could still get its minimum.
+fn Model.resize(edit self, size: Int) -> TooSmall? {
+  var changed = Model { ..self, size: max(@size, size) }
+  while changed.size > size {
+    if changed.free() == changed.kept() { return TooSmall { smallest: changed.size } }
+    changed.size -= 1
+  }
+
+  self = changed
+  none
+}
+
 // Returns how many pages were counted, or none if they don't fit.
 fn Model.prepare(edit self, span: Span) -> Int? {
   counted = span.pages().filter(page => not @is_backed(page))
@@ -183,6 +198,7 @@ fn expect_same_state(pool: Pool, model: Model) {
   }
 
   expect listed == model.reserved.keys().sorted()
+  expect pool.size == model.size and report.size == model.size
   expect report.charged == listed.size and report.pending == model.pending()
   expect report.free == model.free() and report.surplus_returned == model.surplus
 
@@ -203,7 +219,7 @@ fn expect_same_state(pool: Pool, model: Model) {
   }
 }
 
-fn refusal_of(change: fn() fails GroupRefusal) -> GroupRefusal? {
+fn refusal_of<E>(change: fn() fails E) -> E? {
   change() catch refusal { return refusal }
   none
 }
@@ -252,6 +268,7 @@ fn take_step(edit pool: Pool, edit open: List<Reservation>, edit model: Model, s
       group = GroupId(number)
       expect refusal_of(() => pool.remove_group(group)) == model.remove_group(group)
     }
+    :resize(size) => expect refusal_of(() => pool.resize(size)) == model.resize(size)
   }
 }
 
@@ -265,10 +282,9 @@ fn compare(size: Size, steps: [Step]) {
   // However it went, every page can be had back.
   for reservation in take open { pool.abort(reservation) }
   for file in 0..3 { pool.truncate(FileId(u64(file)), 0) }
-  expect pool.free() == size and pool.kept() == model.limits.values().sum(limits => limits.minimum)
+  expect pool.free() == model.size
+  expect pool.kept() == model.limits.values().sum(limits => limits.minimum)
 }
-
-type PoolSize = Int where 0 <= it <= 40
 
 test "a pool agrees with the model" (size: PoolSize, steps: List<Step>) { compare(size, steps) }
 
@@ -315,4 +331,16 @@ test "a pool agrees with the model through a long run in which its groups keep c
   }
 
   compare(each(15, 30, 60), steps)
+}
+
+test "a pool agrees with the model through a long run in which its size keeps changing too" {
+  var rng = random.new(each(1, 2, 3)), steps = List<Step>()
+  for _ in 0..1000 {
+    file = File(rng.below(3))
+    steps.push(random_page_step(edit rng, file))
+    if rng.below(4) == 0 { steps.push(random_group_step(edit rng, file)) }
+    if rng.below(2) == 0 { steps.push(:resize(rng.below(41))) }
+  }
+
+  compare(each(0, 60), steps)
 }
