@@ -1,6 +1,6 @@
 // Takes a pool of a million pages, which is 2 TiB of 2 MiB pages, through its most fragmented
-// states, and then through many groups and one large one. It checks the counts at each stage, and
-// prints how long the stage took.
+// states, and then through many groups and one large one, resizing it on the way. It checks the
+// counts at each stage, and prints how long the stage took.
 
 import random
 import regionmap { FileId, GroupId, Limits, PageRange, Pool, Reservation }
@@ -41,6 +41,24 @@ fn use_each_file(edit pool: Pool) {
     reserve(edit pool, file, PageRange { start: 0, end: 2 })
     pool.punch_hole(file, one_page(0))
   }
+}
+
+// A million times over, grows the pool to the largest size, is refused a size of 0, and shrinks it
+// as far as it goes. Each file has a reservation open meanwhile.
+fn resize_under_reservations(edit pool: Pool) {
+  var open = List<Reservation>()
+  for n in 0..half {
+    open.push(pool.prepare(FileId(u64(n)), one_page(0), _ => false) catch e { panic("{e}") })
+  }
+
+  for _ in 0..1_000_000 {
+    pool.resize(Int.max_value()) catch e { panic("{e}") }
+    pool.resize(0) catch refusal {
+      pool.resize(refusal.smallest) catch e { panic("{e}") }
+    }
+  }
+
+  for reservation in take open { pool.abort(reservation) }
 }
 
 // Deals the files out to this many groups, and removes the other groups.
@@ -113,5 +131,6 @@ fn main() {
     groups = count.with_noun("group")
     run_stage(edit memory, "move them to {groups}", half, (edit pool) => regroup(edit pool, count))
     run_stage(edit memory, "use them in {groups}", half, use_each_file)
+    run_stage(edit memory, "resize under a reservation each", half, resize_under_reservations)
   }
 }
