@@ -45,6 +45,7 @@ pub type Call =
   | set_limits(GroupId, Limits)
   | move_file(FileId, GroupId?)
   | remove_group(GroupId)
+  | resize(Pages)
 
 // Makes any calls at all on a new pool, and returns it with the reservations that are still open.
 // It accepts each of its own reservations, whatever calls came in between.
@@ -114,5 +115,6 @@ fn make_call(edit pool: Pool, edit open: List<Reservation>, call: Call) {
     :set_limits(id, limits) => pool.set_limits(id, limits) catch _ {}
     :move_file(file, to) => pool.move_file(file, to) catch _ {}
     :remove_group(id) => pool.remove_group(id) catch _ {}
+    :resize(size) => pool.resize(size) catch _ {}
   }
 }

@@ -333,7 +333,7 @@ pub fn Pool.prepare<E>(
   claim if fails Exhausted { free, capped_by, is_rest_kept } {
     free == @room(file)
       and capped_by == (if @cap_left(file) == free { @group_of(file) } else { none })
-      and is_rest_kept == (capped_by is none and @kept_for_all_but(@group_of(file)) > 0)
+      and is_rest_kept == (capped_by is none and free < @free())
   }
 
   // A group can always get its minimum, whatever other files have done.
@@ -534,6 +534,24 @@ pub fn Pool.truncate(edit self, file: FileId, new_size: Pages) -> ignorable Page
 // Sets the pool's size. A shrink only gives up free pages, and none that are kept for a group, so
 // that each group can still get its minimum.
 pub fn Pool.resize(edit self, size: Pages) fails TooSmall {
+  spec promised = old @charged + old @pending + (old self).kept_for_all_but(none)
+
+  claim fails == (size < promised)
+  claim if fails TooSmall(refusal) { refusal.smallest == promised and identical(self, old self) }
+  claim if succeeds { identical(self, Pool { ..old self, size }) }
+  claim if size >= old @size { succeeds and @free() == (old self).free() + size - old @size }
+
+  // No file or reservation loses a page, no commit is spoiled, and no group loses its minimum.
+  claim identical(@maps, old @maps) and identical(@holds, old @holds)
+  claim every file: FileId {
+    if @group_of(file) is some(id) and @group(id) is some(group) {
+      group.used() + @room(file) >= group.limits.minimum
+    }
+  }
+
+  claim never panics
+  claim terminates
+
   smallest = @charged + @pending + @kept()
   if size < smallest { fail TooSmall { smallest } }
   @size = size
@@ -753,7 +771,7 @@ fn Pool.needed_pages<E>(
     free == @room(file)
       and count_pages(page => answers.get(page) == false) > free
       and capped_by == (if @cap_left(file) == free { @group_of(file) } else { none })
-      and is_rest_kept == (capped_by is none and @kept_for_all_but(@group_of(file)) > 0)
+      and is_rest_kept == (capped_by is none and free < @free())
   }
 
   // No lookup can get a group refused within its minimum.
