@@ -21,6 +21,7 @@ Console.print("{Memory.report()}")
 
 **What it did.** It compiled, and printed "the work was canceled" and then "pool of 100: 0 charged, 4 pending, 96 free, 0 surplus returned". The reservation is gone, so no call can free those pages. The same 4 pages were lost:
 - under a CPU limit of 50 ms, with no cancel. Stet's servers put a CPU limit on each request by default.
+- with README.md's recipe, which holds the reservation outside a `tasks.isolated` that has no limits, when the whole ran under a CPU limit of 500 ms. With 50 ms on the inner call, the abort ran.
 - under a memory limit of 1 MiB, with no cancel.
 - with no limits at all, when the canceled work kept sleeping in a loop and Stet stopped it after 5 s.
 
