@@ -1,0 +1,171 @@
+// Requests share one pool, and are stopped while they hold reservations.
+
+import regionmap {
+  Exhausted, FileId, GroupId, Limits, PageRange, Pages, Pool, Receipt, Reservation, Stale,
+}
+import sim
+import tasks { StopReason, StopReport }
+
+const file = FileId(7)
+const all_free = "pool of 100: 0 charged, 0 pending, 100 free, 0 surplus returned"
+
+shared port Memory = SharedPool { prepare, commit, abort, truncate, room, report }
+
+type SharedPool { pool: Pool }
+
+// How a request holds its reservation.
+unique type Held { reservation: Reservation }
+
+fn Held.counted(self) -> Pages { @reservation.counted }
+
+fn Held.commit(take self) -> Receipt { Memory.commit(take @reservation) }
+
+fn Held.abort(take self) { Memory.abort(take @reservation) }
+
+fn SharedPool.prepare(edit self, start: Pages, end: Pages) -> Held fails Exhausted {
+  Held { reservation: @pool.prepare(file, PageRange { start, end }, _ => false) }
+}
+
+fn SharedPool.commit(edit self, take reservation: Reservation) -> Receipt fails Stale {
+  @pool.commit(reservation)
+}
+
+fn SharedPool.abort(edit self, take reservation: Reservation) { @pool.abort(reservation) }
+
+fn SharedPool.truncate(edit self, new_size: Pages) { @pool.truncate(file, new_size) }
+
+fn SharedPool.room(self) -> Pages { @pool.room(file) }
+
+fn SharedPool.report(self) -> regionmap.Report { @pool.report() }
+
+with Memory = SharedPool { pool: Pool.new(100) }
+
+fn summary() -> Text { "{Memory.report()}".lines()[0] }
+
+fn compute_forever() -> never {
+  loop {}
+}
+
+fn fill_memory() -> never {
+  var blocks = List<List<u8>>()
+  loop { blocks.push(List.filled(4096, u8(1))) }
+}
+
+// Runs a request, and returns why it was stopped, if it was.
+fn serve<E: Copy>(
+  limits: tasks.Limits = tasks.Limits {},
+  request: concurrent fn() fails E,
+) -> StopReason? {
+  tasks.isolated(limits, request) catch StopReport(report) { return report.reason }
+  none
+}
+
+// Prepares pages 0 to 3, and holds them during the work.
+fn reserve_around(work: fn()) {
+  held = Memory.prepare(0, 4)
+  work()
+  _ = held.commit()
+}
+
+fn crash() { panic("a bug in the caller") }
+
+test "requests that are stopped by a CPU limit don't drain the pool" {
+  sim.allow_panics(30)
+  for _ in 0..30 {
+    expect serve(tasks.Limits { cpu: :total(50ms) }, () => reserve_around(compute_forever)) == :cpu
+  }
+
+  expect "{Memory.report()}" == all_free
+}
+
+test "a panic, a memory limit and a stop after a cancel each give the pages back" {
+  sim.allow_panics(3)
+  expect serve(request: () => reserve_around(crash)) == :panic
+  expect "{Memory.report()}" == all_free
+
+  expect serve(tasks.Limits { memory: 1 << 20 }, () => reserve_around(fill_memory)) == :memory
+  expect "{Memory.report()}" == all_free
+
+  reason = tasks.limit_waits(10ms, () => {
+    serve(tasks.Limits { stop_after_cancel: 100ms }, () => reserve_around(() => {
+      _ = tasks.sleep(forever)
+      compute_forever()
+    }))
+  })
+
+  expect reason == :canceled and "{Memory.report()}" == all_free
+}
+
+// Runs request A, which has to panic after 20 ms. Request B prepares 0..b_end after 10 ms, and
+// commits once A is gone. Returns the report's first line just before that commit, and its receipt.
+fn outlive<E: Copy>(b_end: Pages, a: concurrent fn() fails E) -> (Text, Receipt) {
+  sim.allow_panics(1)
+  sim.set_max_delay(0ms)
+  (reason, outcome) = tasks.all(
+    () => serve(request: a),
+    () => tasks.isolated(() => {
+      _ = tasks.sleep(10ms)
+      held = Memory.prepare(0, b_end)
+      _ = tasks.sleep(1s)
+      (summary(), held.commit())
+    }),
+  )
+
+  expect reason == :panic
+  outcome
+}
+
+test "a stale reservation's whole charge comes back, and its group's counts follow" {
+  var pool = Pool.new(100)
+  pool.set_limits(GroupId(1), Limits { minimum: 30, cap: 50 })
+  pool.move_file(file, GroupId(1))
+  with Memory = SharedPool { pool } {
+    (after_stop, receipt) = outlive(8, () => {
+      held = Memory.prepare(0, 40)
+      _ = tasks.sleep(20ms)
+      Memory.truncate(20)
+      crash()
+      held.abort()
+    })
+
+    expect after_stop == "pool of 100: 0 charged, 8 pending, 92 free (22 kept), 0 surplus returned"
+    expect receipt == Receipt { added: 8, surplus: 0 } and Memory.room() == 42
+  }
+}
+
+test "a stop after the commit changes nothing" {
+  (after_stop, receipt) = outlive(10, () => {
+    _ = Memory.prepare(0, 4).commit()
+    _ = tasks.sleep(20ms)
+    crash()
+  })
+
+  expect after_stop == "pool of 100: 4 charged, 6 pending, 90 free, 0 surplus returned"
+  expect receipt == Receipt { added: 6, surplus: 0 }
+}
+
+test "a stop after the abort leaves another reservation of the same range alone" {
+  (after_stop, receipt) = outlive(4, () => {
+    held = Memory.prepare(0, 4)
+    _ = tasks.sleep(20ms)
+    held.abort()
+    crash()
+  })
+
+  expect after_stop == "pool of 100: 0 charged, 4 pending, 96 free, 0 surplus returned"
+  expect receipt == Receipt { added: 4, surplus: 0 }
+}
+
+test "requests that prepare and abort until they're stopped lose nothing, wherever that falls" {
+  set_time_limit(120s)
+  sim.allow_panics(200)
+  for _ in 0..200 {
+    reason = serve(tasks.Limits { cpu: :total(20ms) }, () => {
+      loop { Memory.prepare(0, 4).abort() }
+    })
+
+    expect reason == :cpu
+  }
+
+  expect "{Memory.report()}" == all_free
+}
