@@ -69,6 +69,11 @@ fn reserve_around(work: fn()) {
 
 fn crash() { panic("a bug in the caller") }
 
+fn run_on_after_cancel() -> never {
+  _ = tasks.sleep(forever)
+  compute_forever()
+}
+
 test "requests that are stopped by a CPU limit don't drain the pool" {
   sim.allow_panics(30)
   for _ in 0..30 {
@@ -87,10 +92,7 @@ test "a panic, a memory limit and a stop after a cancel each give the pages back
   expect "{Memory.report()}" == all_free
 
   reason = tasks.limit_waits(10ms, () => {
-    serve(tasks.Limits { stop_after_cancel: 100ms }, () => reserve_around(() => {
-      _ = tasks.sleep(forever)
-      compute_forever()
-    }))
+    serve(tasks.Limits { stop_after_cancel: 100ms }, () => reserve_around(run_on_after_cancel))
   })
 
   expect reason == :canceled and "{Memory.report()}" == all_free
@@ -115,11 +117,15 @@ fn outlive<E: Copy>(b_end: Pages, a: concurrent fn() fails E) -> (Text, Receipt)
   outcome
 }
 
-test "a stale reservation's whole charge comes back, and its group's counts follow" {
+fn pool_with_group() -> Pool {
   var pool = Pool.new(100)
   pool.set_limits(GroupId(1), Limits { minimum: 30, cap: 50 })
   pool.move_file(file, GroupId(1))
-  with Memory = SharedPool { pool } {
+  pool
+}
+
+test "a stale reservation's whole charge comes back, and its group's counts follow" {
+  with Memory = SharedPool { pool: pool_with_group() } {
     (after_stop, receipt) = outlive(8, () => {
       held = Memory.prepare(0, 40)
       _ = tasks.sleep(20ms)
@@ -168,4 +174,85 @@ test "requests that prepare and abort until they're stopped lose nothing, wherev
   }
 
   expect "{Memory.report()}" == all_free
+}
+
+const max_requests = 5
+
+type Offset = Int where 0 <= it <= 30
+type Round = Int where 1 <= it <= 3
+type Stop = panic | panic_in_sibling | cpu | memory | cancel
+
+// How far a request has got with its reservation by the time it's stopped.
+type Progress = holding | committed | aborted
+
+// Every request prepares in round 0, and ends in a later one.
+type Request {
+  start: Offset,
+  size: Offset,
+  last_round: Round,
+  truncates_to: Offset?,
+  progress: Progress,
+  stop: Stop,
+}
+
+type Requests = List<Request> where it.size <= max_requests
+
+fn Stop.limits(self) -> tasks.Limits {
+  match self {
+    :panic | :panic_in_sibling => tasks.Limits {}
+    :cpu => tasks.Limits { cpu: :total(50ms) }
+    :memory => tasks.Limits { memory: 1 << 20 }
+    :cancel => tasks.Limits { stop_after_cancel: 10ms }
+  }
+}
+
+fn Stop.happen(self) {
+  match self {
+    :panic => crash()
+    :panic_in_sibling => _ = tasks.all(() => tasks.sleep(forever), crash)
+    :cpu => compute_forever()
+    :memory => fill_memory()
+    :cancel => run_on_after_cancel()
+  }
+}
+
+// Without its stop, a request that's still holding its reservation aborts it.
+fn Request.run(self, lifetime: Duration, is_stopped: Bool) {
+  held = Memory.prepare(@start, @start + @size) catch Exhausted(_) { return }
+  _ = tasks.sleep(lifetime)
+  if @truncates_to is some(new_size) { Memory.truncate(new_size) }
+  if is_stopped and @progress == :holding { @stop.happen() }
+  if @progress == :committed {
+    _ = held.commit() catch Stale(_) {}
+  } else {
+    held.abort()
+  }
+
+  if is_stopped { @stop.happen() }
+}
+
+// Runs the requests side by side in a new pool, and returns the report that each one leaves. Each
+// has its own second of a round, so they act in the same order whether or not they're stopped.
+fn reports_after(requests: Requests, are_stopped: Bool) -> List<regionmap.Report> {
+  with Memory = SharedPool { pool: pool_with_group() } {
+    tasks.map_index(requests.size, at => {
+      request = requests[at]
+      lifetime = 1s * (request.last_round * max_requests)
+      _ = tasks.sleep(1s * at)
+      _ = tasks.limit_waits(lifetime + 100ms, () => {
+        serve(request.stop.limits(), () => request.run(lifetime, are_stopped))
+      })
+
+      Memory.report()
+    })
+  }
+}
+
+test "any stop, of any request among others, leaves the pool as an abort would" (
+  requests: Requests,
+) {
+  set_time_limit(120s)
+  sim.allow_panics(max_requests)
+  sim.set_max_delay(0ms)
+  expect reports_after(requests, true) == reports_after(requests, false)
 }
