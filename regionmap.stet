@@ -1,7 +1,8 @@
 // Keeps a map of reserved huge pages for each file, and charges them to one shared pool.
 //
 // Reserving takes two phases. `prepare` counts the pages that a range still needs and sets that
-// many aside, and then `commit` adds them to the file's map, or `abort` gives them back.
+// many aside, and then `commit` adds them to the file's map, or `abort` gives them back. Work
+// that may be stopped partway holds its reservation as a `Lease`, which a cleanup can revoke.
 
 pub module
 
@@ -45,11 +46,15 @@ pub unique type Pool {
   claim every id, _ in @holds { id < @next_id }
   claim every _, map in @maps { map.size > 0 }
   claim every pub method except [resize] { @size == old @size }
-  claim every pub method except [commit] { @surplus_returned == old @surplus_returned }
-  claim every pub method except [prepare, commit] { counter_is_full never called }
+  claim every pub method except [commit, commit_lease] {
+    @surplus_returned == old @surplus_returned
+  }
+  claim every pub method except [prepare, commit, commit_lease] { counter_is_full never called }
 
-  // Only a commit or an abort ends a reservation, and each says that it ends just its own.
-  claim every pub method except [commit, abort] { still_open(old @holds, @holds) }
+  // Only these end a reservation, and each says that it ends just its own.
+  claim every pub method except [commit, abort, commit_lease, abort_lease, revoke] {
+    still_open(old @holds, @holds)
+  }
 
   // A reservation only counts pages of its own range.
   claim every _, hold in @holds {
@@ -94,6 +99,18 @@ pub unique type Reservation {
   // How many of the range's pages were neither reserved nor resident.
   pub readonly counted: Pages,
 } must finish
+
+// A reservation that can also be aborted without its holder, by passing its ticket to `revoke`.
+// Revoked or not, it has to be passed to `commit_lease` or `abort_lease`.
+pub unique type Lease { pub readonly ticket: Ticket } must finish
+
+// Names a lease. It can be copied, so a cleanup can keep one in case the lease's holder is stopped.
+pub type Ticket {
+  id: Int,
+  pub readonly file: FileId,
+  pub readonly range: PageRange,
+  pub readonly counted: Pages,
+}
 
 // The pool's record of an open reservation. It has the very pages that were counted, and not just
 // their number, so that a commit can't add a page that wasn't paid for.
@@ -174,8 +191,8 @@ Exhausted is Shown {
 }
 
 // Since the range was prepared, a truncate has cut off some of it, or a hole has taken a page that
-// was reserved or resident then. The whole charge has been returned. Prepare again whatever part
-// of the range the file still has.
+// was reserved or resident then, or its lease has been revoked. The whole charge has been returned.
+// Prepare again whatever part of the range the file still has.
 pub data Stale { file: FileId, range: PageRange }
 
 Stale is Shown {
@@ -478,6 +495,32 @@ pub fn Pool.abort(edit self, take reservation: Reservation) {
   _ = @close(reservation)
 }
 
+// Makes the reservation a lease. This is the only source of a ticket, so a plain reservation can
+// never be revoked.
+pub fn Reservation.into_lease(take self) -> Lease {
+  Reservation { id, file, range, counted } = take self
+  Lease { ticket: Ticket { id, file, range, counted } }
+}
+
+// Commits a lease as `commit` would. One that has been revoked is stale, and changes nothing.
+pub fn Pool.commit_lease(edit self, take lease: Lease) -> ignorable Receipt fails Stale {
+  Lease { ticket } = take lease
+  if @has_ended(ticket) { fail Stale { file: ticket.file, range: ticket.range } }
+  @commit(ticket.reservation())
+}
+
+// Aborts a lease as `abort` would. One that has been revoked changes nothing.
+pub fn Pool.abort_lease(edit self, take lease: Lease) {
+  Lease { ticket } = take lease
+  @revoke(ticket)
+}
+
+// Aborts the ticket's lease, unless it has ended already. So it's safe to call at any time, and
+// more than once, as a cleanup has to be.
+pub fn Pool.revoke(edit self, ticket: Ticket) {
+  if not @has_ended(ticket) { @abort(ticket.reservation()) }
+}
+
 // Gives back the file's reserved pages that lie in the hole, and returns how many there were. Call
 // it even if the hole has only resident pages, since an open reservation may be relying on them.
 pub fn Pool.punch_hole(edit self, file: FileId, hole: PageRange) -> ignorable Pages {
@@ -725,6 +768,17 @@ fn Pool.close(edit self, take reservation: Reservation) -> Hold {
   @pending -= counted
   @groups.add_use(file, pending: -counted)
   hold
+}
+
+// Whether a lease has been committed, aborted or revoked. A serial number is never used twice, so
+// the pool needs no record of those that have ended.
+fn Pool.has_ended(self, ticket: Ticket) -> Bool {
+  ticket.id < @next_id and not @holds.has(ticket.id)
+}
+
+// Returns the reservation that the lease was made from.
+fn Ticket.reservation(self) -> Reservation {
+  Reservation { id: @id, file: @file, range: @range, counted: @counted }
 }
 
 // These panics have functions of their own so that claims can name them.

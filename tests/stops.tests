@@ -1,7 +1,7 @@
 // Requests share one pool, and are stopped while they hold reservations.
 
 import regionmap {
-  Exhausted, FileId, GroupId, Limits, PageRange, Pages, Pool, Receipt, Reservation, Stale,
+  Exhausted, FileId, GroupId, Lease, Limits, PageRange, Pages, Pool, Receipt, Stale, Ticket,
 }
 import sim
 import tasks { StopReason, StopReport }
@@ -9,28 +9,30 @@ import tasks { StopReason, StopReport }
 const file = FileId(7)
 const all_free = "pool of 100: 0 charged, 0 pending, 100 free, 0 surplus returned"
 
-shared port Memory = SharedPool { prepare, commit, abort, truncate, room, report }
+shared port Memory = SharedPool { prepare, commit, abort, revoke, truncate, room, report }
 
 type SharedPool { pool: Pool }
 
-// How a request holds its reservation.
-unique type Held { reservation: Reservation }
+// A request holds its reservation as README.md shows.
+unique type Guard { ticket: Ticket } cleanup Memory.revoke(ticket)
+unique type Held { guard: Guard, lease: Lease }
 
-fn Held.counted(self) -> Pages { @reservation.counted }
+fn Held.commit(take self) -> Receipt { Memory.commit(take @lease) }
 
-fn Held.commit(take self) -> Receipt { Memory.commit(take @reservation) }
-
-fn Held.abort(take self) { Memory.abort(take @reservation) }
+fn Held.abort(take self) { Memory.abort(take @lease) }
 
 fn SharedPool.prepare(edit self, start: Pages, end: Pages) -> Held fails Exhausted {
-  Held { reservation: @pool.prepare(file, PageRange { start, end }, _ => false) }
+  lease = @pool.prepare(file, PageRange { start, end }, _ => false).into_lease()
+  Held { guard: Guard { ticket: lease.ticket }, lease }
 }
 
-fn SharedPool.commit(edit self, take reservation: Reservation) -> Receipt fails Stale {
-  @pool.commit(reservation)
+fn SharedPool.commit(edit self, take lease: Lease) -> Receipt fails Stale {
+  @pool.commit_lease(lease)
 }
 
-fn SharedPool.abort(edit self, take reservation: Reservation) { @pool.abort(reservation) }
+fn SharedPool.abort(edit self, take lease: Lease) { @pool.abort_lease(lease) }
+
+fn SharedPool.revoke(edit self, ticket: Ticket) { @pool.revoke(ticket) }
 
 fn SharedPool.truncate(edit self, new_size: Pages) { @pool.truncate(file, new_size) }
 
@@ -69,8 +71,10 @@ fn reserve_around(work: fn()) {
 
 fn crash() { panic("a bug in the caller") }
 
+// A test's clock stands still during a computation, so a delay stands for the time that it takes.
 fn run_on_after_cancel() -> never {
   _ = tasks.sleep(forever)
+  Sim.delay(200)
   compute_forever()
 }
 
@@ -84,7 +88,7 @@ test "requests that are stopped by a CPU limit don't drain the pool" {
 }
 
 test "a panic, a memory limit and a stop after a cancel each give the pages back" {
-  sim.allow_panics(3)
+  sim.allow_panics(2)
   expect serve(request: () => reserve_around(crash)) == :panic
   expect "{Memory.report()}" == all_free
 
@@ -174,6 +178,22 @@ test "requests that prepare and abort until they're stopped lose nothing, wherev
   }
 
   expect "{Memory.report()}" == all_free
+}
+
+test "a holder whose lease was revoked can't commit it, and its abort changes nothing" {
+  held = Memory.prepare(0, 4)
+  Memory.revoke(held.lease.ticket)
+  expect "{Memory.report()}" == all_free
+
+  later = Memory.prepare(0, 4) catch e { panic("{e}") }
+  if each(true, false) {
+    expect held.commit() fails Stale { file, range: PageRange { start: 0, end: 4 } }
+  } else {
+    held.abort()
+  }
+
+  expect summary() == "pool of 100: 0 charged, 4 pending, 96 free, 0 surplus returned"
+  expect later.commit() == Receipt { added: 4, surplus: 0 }
 }
 
 const max_requests = 5

@@ -124,8 +124,8 @@ fn reserve_whole_pool(has_bug: Bool) {
   _ = Memory.commit(reservation)
 }
 
-// README.md shows how to guard against this.
-test "a task that panics while it holds a reservation leaves its charge pending" {
+// A lease guards against this, as stops.tests shows.
+test "a task that panics while it holds a plain reservation leaves its charge pending" {
   sim.allow_panics(1)
   with Memory = SharedPool { pool: Pool.new(8) } {
     expect tasks.isolated(() => reserve_whole_pool(true)) fails StopReport { reason: :panic, .. }
