@@ -291,6 +291,29 @@ test "another pool's reservation isn't taken for one with the same number" {
   expect tasks.isolated(commit_to_the_wrong_pool) fails tasks.StopReport { reason: :panic, .. }
 }
 
+// Another pool's lease is refused whether or not this pool has a reservation with its number.
+fn give_lease_to_the_wrong_pool(has_same_number: Bool, is_commit: Bool) {
+  var pool = Pool.new(10), other = Pool.new(10), ours = List<Reservation>()
+  if has_same_number { ours.push(pool.must_prepare(heap, 0, 2)) }
+  theirs = other.must_prepare(heap, 0, 5).into_lease()
+  if is_commit {
+    _ = pool.commit_lease(theirs) catch _ {}
+  } else {
+    pool.abort_lease(theirs)
+  }
+
+  for reservation in take ours { pool.abort(reservation) }
+}
+
+test "another pool's lease isn't taken for one that was revoked, where the pool can tell" {
+  sim.allow_panics(1)
+  has_same_number = each(false, true)
+  is_commit = each(false, true)
+  expect tasks.isolated(
+    () => give_lease_to_the_wrong_pool(has_same_number, is_commit)
+  ) fails tasks.StopReport { reason: :panic, .. }
+}
+
 // `ours` and `theirs` are alike in all but their pool.
 fn mix_up_twins(then_return_ours: Bool) -> Int {
   var pool = Pool.new(10), other = Pool.new(10)

@@ -22,6 +22,9 @@ fn map_memory(pages: Int) {
   if pages > 64 { fail MapFailed {} }
 }
 
+unique type Guard { ticket: regionmap.Ticket } cleanup Log.line("revoking {ticket.range}")
+unique type Held { guard: Guard, lease: regionmap.Lease }
+
 port Residency {
   has(page: Int) readonly -> Bool
   load(page: Int) -> Bool
@@ -112,6 +115,48 @@ for change in "id = 1" "file = FileId(2)" "range.end = 9" "counted = 0"; do
   pool.commit(reservation)
 END
 done
+
+# So is every lease, and only a lease can be revoked.
+
+accepted "a caller that revokes its lease" <<'END'
+  lease = pool.prepare(file, range, _ => false).into_lease()
+  pool.revoke(lease.ticket)
+  pool.abort_lease(lease)
+END
+
+refused "revoking a lease in place of finishing it" not-finished <<'END'
+  lease = pool.prepare(file, range, _ => false).into_lease()
+  pool.revoke(lease.ticket)
+END
+
+refused "leaking a guarded lease when a call fails" not-finished <<'END'
+  lease = pool.prepare(file, range, _ => false).into_lease()
+  held = Held { guard: Guard { ticket: lease.ticket }, lease }
+  map_memory(held.lease.ticket.counted)
+  pool.commit_lease(take held.lease)
+END
+
+refused "finishing a lease twice" use-after-move <<'END'
+  lease = pool.prepare(file, range, _ => false).into_lease()
+  pool.abort_lease(lease)
+  pool.commit_lease(lease)
+END
+
+refused "keeping a reservation that became a lease" use-after-move <<'END'
+  reservation = pool.prepare(file, range, _ => false)
+  pool.abort_lease(reservation.into_lease())
+  pool.abort(reservation)
+END
+
+refused "forging a ticket" private-field <<'END'
+  pool.revoke(regionmap.Ticket { id: 0, file, range, counted: 4 })
+END
+
+refused "making a second lease from a ticket" private-field <<'END'
+  lease = pool.prepare(file, range, _ => false).into_lease()
+  pool.commit_lease(regionmap.Lease { ticket: lease.ticket })
+  pool.abort_lease(lease)
+END
 
 # A lookup changes nothing.
 

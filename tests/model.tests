@@ -2,8 +2,8 @@
 
 import random
 import regionmap {
-  Exhausted, FileId, GroupId, GroupRefusal, Limits, PageRange, Pool, Receipt, Reservation, Stale,
-  TooSmall,
+  Exhausted, FileId, GroupId, GroupRefusal, Lease, Limits, PageRange, Pool, Receipt, Reservation,
+  Stale, Ticket, TooSmall,
 }
 
 const page_count = 12
@@ -16,11 +16,14 @@ type Limit = Int where 0 <= it <= 25
 type Offset = Int where 0 <= it <= page_count
 type Span { file: File, from: Offset, to: Offset }
 
-// The number in a commit or an abort picks one of the open reservations.
+// The number in a commit or an abort picks one of the reservations that the caller holds. In a
+// revoke it picks any ticket so far, whether or not its lease has ended.
 type Step =
   | prepare(Span)
+  | lease(Span)
   | commit(u8)
   | abort(u8)
+  | revoke(u8)
   | punch(Span)
   | truncate(File, Offset)
   | load(File, Offset)
@@ -30,7 +33,22 @@ type Step =
   | resize(PoolSize)
 
 type Page = (File, Int)
-type Promise { span: Span, counted: List<Page>, skipped: List<Page>, is_broken: Bool = false }
+
+type Promise {
+  span: Span,
+  counted: List<Page>,
+  skipped: List<Page>,
+  is_broken: Bool = false,
+
+  // Where its ticket is in the caller's list, if it's a lease.
+  ticket_at: Int? = none,
+}
+
+// A reservation, as its caller holds it.
+type Held = plain(Reservation) | leased(Lease)
+
+// `open` is in the same order as the model's promises.
+type Caller { open: List<Held> = [], tickets: List<Ticket> = [] }
 
 type Model {
   size: Int,
@@ -136,7 +154,7 @@ fn Model.resize(edit self, size: Int) -> TooSmall? {
 }
 
 // Returns how many pages were counted, or none if they don't fit.
-fn Model.prepare(edit self, span: Span) -> Int? {
+fn Model.prepare(edit self, span: Span, ticket_at: Int?) -> Int? {
   counted = span.pages().filter(page => not @is_backed(page))
   if counted.size > @room(span.file).free {
     // Whatever other files have done, a group can get its minimum.
@@ -147,7 +165,8 @@ fn Model.prepare(edit self, span: Span) -> Int? {
     return none
   }
 
-  @promises.push(Promise { span, counted, skipped: span.pages().filter(page => @is_backed(page)) })
+  skipped = span.pages().filter(page => @is_backed(page))
+  @promises.push(Promise { span, counted, skipped, ticket_at })
   counted.size
 }
 
@@ -162,6 +181,15 @@ fn Model.commit(edit self, at: Int) -> Receipt? {
   // Whatever happened in between, a fault anywhere in the range now finds a page.
   expect promise.span.pages().all(page => @is_backed(page))
   Receipt { added: promise.counted.size - surplus, surplus }
+}
+
+// The whole charge comes back, and the holder is left with a promise that it can't commit.
+fn Model.revoke(edit self, ticket_at: Int) {
+  for edit promise in @promises {
+    if promise.ticket_at == ticket_at {
+      promise = Promise { ..promise, counted: [], is_broken: true }
+    }
+  }
 }
 
 fn Model.punch(edit self, span: Span) -> Int {
@@ -224,11 +252,24 @@ fn refusal_of<E>(change: fn() fails E) -> E? {
   none
 }
 
-// `open` has the pool's reservations in the same order as the model's promises.
-fn take_step(edit pool: Pool, edit open: List<Reservation>, edit model: Model, step: Step) {
+fn Held.commit(take self, edit pool: Pool) -> Receipt {
+  match take self {
+    :plain(reservation) => pool.commit(reservation)
+    :leased(lease) => pool.commit_lease(lease)
+  }
+}
+
+fn Held.abort(take self, edit pool: Pool) {
+  match take self {
+    :plain(reservation) => pool.abort(reservation)
+    :leased(lease) => pool.abort_lease(lease)
+  }
+}
+
+fn take_step(edit pool: Pool, edit caller: Caller, edit model: Model, step: Step) {
   match step {
-    :prepare(span) => {
-      expected = model.prepare(span)
+    :prepare(span) | :lease(span) => {
+      expected = model.prepare(span, if step is :lease(_) { caller.tickets.size } else { none })
       reservation = pool.prepare(span.id(), span.range(), page => {
         expect span.range().has(page) and not model.reserved.has((span.file, page))
         model.resident.has((span.file, page))
@@ -238,17 +279,28 @@ fn take_step(edit pool: Pool, edit open: List<Reservation>, edit model: Model, s
       }
 
       expect reservation.counted == expected
-      open.push(reservation)
+      if step is :lease(_) {
+        lease = reservation.into_lease()
+        caller.tickets.push(lease.ticket)
+        caller.open.push(:leased(lease))
+      } else {
+        caller.open.push(:plain(reservation))
+      }
     }
-    :commit(pick) => if open.size > 0 {
-      at = Int(pick) % open.size
-      receipt = some(pool.commit(open.remove(at))) catch Stale(_) { none }
+    :commit(pick) => if caller.open.size > 0 {
+      at = Int(pick) % caller.open.size
+      receipt = some(caller.open.remove(at).commit(edit pool)) catch Stale(_) { none }
       expect receipt == model.commit(at)
     }
-    :abort(pick) => if open.size > 0 {
-      at = Int(pick) % open.size
-      pool.abort(open.remove(at))
+    :abort(pick) => if caller.open.size > 0 {
+      at = Int(pick) % caller.open.size
+      caller.open.remove(at).abort(edit pool)
       model.promises.remove(at)
+    }
+    :revoke(pick) => if caller.tickets.size > 0 {
+      at = caller.tickets.size - 1 - Int(pick) % caller.tickets.size
+      pool.revoke(caller.tickets[at])
+      model.revoke(at)
     }
     :punch(span) => expect pool.punch_hole(span.id(), span.range()) == model.punch(span)
     :truncate(file, new_size) => {
@@ -273,14 +325,14 @@ fn take_step(edit pool: Pool, edit open: List<Reservation>, edit model: Model, s
 }
 
 fn compare(size: Size, steps: [Step]) {
-  var pool = Pool.new(size), model = Model { size }, open = List<Reservation>()
+  var pool = Pool.new(size), model = Model { size }, caller = Caller {}
   for step in steps {
-    take_step(edit pool, edit open, edit model, step)
+    take_step(edit pool, edit caller, edit model, step)
     expect_same_state(pool, model)
   }
 
   // However it went, every page can be had back.
-  for reservation in take open { pool.abort(reservation) }
+  for held in take caller.open { held.abort(edit pool) }
   for file in 0..3 { pool.truncate(FileId(u64(file)), 0) }
   expect pool.free() == model.size
   expect pool.kept() == model.limits.values().sum(limits => limits.minimum)
@@ -343,4 +395,17 @@ test "a pool agrees with the model through a long run in which its size keeps ch
   }
 
   compare(each(0, 60), steps)
+}
+
+test "a pool agrees with the model through a long run in which leases are revoked" {
+  var rng = random.new(each(1, 2, 3)), steps = List<Step>()
+  for _ in 0..1000 {
+    file = File(rng.below(3))
+    step = random_page_step(edit rng, file)
+    steps.push(if step is :prepare(span) and rng.below(3) > 0 { :lease(span) } else { step })
+    if rng.below(4) == 0 { steps.push(random_group_step(edit rng, file)) }
+    if rng.below(4) == 0 { steps.push(:revoke(u8(rng.below(8)))) }
+  }
+
+  compare(each(15, 60), steps)
 }
