@@ -1,9 +1,9 @@
 // Takes a pool of a million pages, which is 2 TiB of 2 MiB pages, through its most fragmented
-// states, and then through many groups and one large one, resizing it on the way. It checks the
-// counts at each stage, and prints how long the stage took.
+// states, and then through many groups and one large one, resizing it and revoking leases on the
+// way. It checks the counts at each stage, and prints how long the stage took.
 
 import random
-import regionmap { FileId, GroupId, Limits, PageRange, Pool, Reservation }
+import regionmap { FileId, GroupId, Lease, Limits, PageRange, Pool, Reservation }
 
 const page_count = 1 << 20
 const half = page_count / 2
@@ -59,6 +59,20 @@ fn resize_under_reservations(edit pool: Pool) {
   }
 
   for reservation in take open { pool.abort(reservation) }
+}
+
+// Opens a lease on each file at once and revokes them all, four times over.
+fn revoke_leases(edit pool: Pool) {
+  for _ in 0..4 {
+    var open = List<Lease>()
+    for n in 0..half {
+      reservation = pool.prepare(FileId(u64(n)), one_page(0), _ => false) catch e { panic("{e}") }
+      open.push(reservation.into_lease())
+    }
+
+    for lease in open { pool.revoke(lease.ticket) }
+    for lease in take open { pool.abort_lease(lease) }
+  }
 }
 
 // Deals the files out to this many groups, and removes the other groups.
@@ -127,6 +141,8 @@ fn main() {
 
   memory = Pool.new(page_count)
   run_stage(edit memory, "use half a million files, in no group", half, use_each_file)
+  run_stage(edit memory, "revoke two million leases", half, revoke_leases)
+  run_stage(edit memory, "use the files again", half, use_each_file)
   for count in [half / 2, 5000, 1] {
     groups = count.with_noun("group")
     run_stage(edit memory, "move them to {groups}", half, (edit pool) => regroup(edit pool, count))
