@@ -1,6 +1,6 @@
 // This file is only here for its proofs, and the package's users can't import it.
 
-import ./regionmap { FileId, GroupId, Limits, PageRange, Pages, Pool, Reservation }
+import ./regionmap { FileId, GroupId, Lease, Limits, PageRange, Pages, Pool, Reservation, Ticket }
 
 pub data Unreadable {}
 
@@ -35,11 +35,26 @@ pub fn prepare_while_pages_move(edit pool: Pool, file: FileId, range: PageRange)
   })
 }
 
-// The number in a commit or an abort picks one of the open reservations.
+// All that a caller knows of a lease. It has the lease until it commits or aborts it, which a
+// stopped caller never does, and keeps the ticket for good.
+pub type Leased {
+  ticket: Ticket,
+  lease: Lease?,
+
+  // Whether the caller has yet to make any commit, abort or revoke of it.
+  is_open: Bool = true,
+}
+  claim if @lease is some(lease) { identical(lease.ticket, @ticket) }
+
+// The number in a call picks one of the open reservations, or one of all the leases so far.
 pub type Call =
   | prepare(FileId, PageRange)
   | commit(Int)
   | abort(Int)
+  | into_lease(Int)
+  | commit_lease(Int)
+  | abort_lease(Int)
+  | revoke(Int)
   | punch_hole(FileId, PageRange)
   | truncate(FileId, Pages)
   | set_limits(GroupId, Limits)
@@ -47,25 +62,44 @@ pub type Call =
   | remove_group(GroupId)
   | resize(Pages)
 
-// Makes any calls at all on a new pool, and returns it with the reservations that are still open.
-// It accepts each of its own reservations, whatever calls came in between.
-pub fn make_any_calls(size: Pages, calls: [Call]) -> (Pool, List<Reservation>) {
+// Makes any calls at all on a new pool, and returns it with the plain reservations that are still
+// open, and every lease. It accepts each of its own, whatever calls came in between.
+pub fn make_any_calls(size: Pages, calls: [Call]) -> (Pool, List<Reservation>, List<Leased>) {
   claim regionmap.wrong_pool never called
 
-  // No charge outlives its reservation.
-  claim result.0.pending == result.1.sum(reservation => reservation.counted)
+  // No charge outlives its reservation. A lease's is settled by the first call that ends it, and
+  // never again.
+  claim result.0.pending
+    == result.1.sum(reservation => reservation.counted)
+      + result.2.sum(each => if each.is_open { each.ticket.counted } else { 0 })
 
-  var pool = Pool.new(size), open = List<Reservation>()
+  var pool = Pool.new(size), open = List<Reservation>(), leases = List<Leased>()
   for call in calls {
     invariant every reservation in open { pool.is_open(reservation) }
     invariant every j in 0..open.size {
       every i in 0..j { open[i].serial() != open[j].serial() }
     }
 
-    make_call(edit pool, edit open, call)
+    invariant every each in leases {
+      pool.knows(each.ticket) and pool.is_leased(each.ticket) == each.is_open
+    }
+
+    invariant every j in 0..leases.size {
+      every i in 0..j { leases[i].ticket.serial() != leases[j].ticket.serial() }
+    }
+
+    invariant every each in leases {
+      every reservation in open { reservation.serial() != each.ticket.serial() }
+    }
+
+    invariant pool.pending
+      == open.sum(reservation => reservation.counted)
+        + leases.sum(each => if each.is_open { each.ticket.counted } else { 0 })
+
+    make_call(edit pool, edit open, edit leases, call)
   }
 
-  (pool, open)
+  (pool, open, leases)
 }
 
 // Truncates a file, makes any calls at all, and only then commits `early`, which was open from the
@@ -74,6 +108,7 @@ pub fn late_commit_adds(
   edit pool: Pool,
   take early: Reservation,
   edit others: List<Reservation>,
+  edit leases: List<Leased>,
   file: FileId,
   new_size: Pages,
   calls: [Call],
@@ -81,6 +116,7 @@ pub fn late_commit_adds(
 ) -> Bool {
   proved require pool.is_open(early)
   proved require every other in others { other.serial() != early.serial() }
+  proved require every each in leases { each.ticket.serial() != early.serial() }
 
   // A truncated file never gets its pages back from a reservation that was prepared before.
   claim if result { page < new_size }
@@ -88,11 +124,12 @@ pub fn late_commit_adds(
   pool.truncate(file, new_size)
   for call in calls {
     invariant pool.is_open(early) and every other in others { other.serial() != early.serial() }
+    invariant every each in leases { each.ticket.serial() != early.serial() }
     invariant if early.file == file and pool.counted(early, page) and not pool.is_stale(early) {
       page < new_size
     }
 
-    make_call(edit pool, edit others, call)
+    make_call(edit pool, edit others, edit leases, call)
   }
 
   was_reserved = pool.is_reserved(file, page)
@@ -100,7 +137,7 @@ pub fn late_commit_adds(
   pool.is_reserved(file, page) and not was_reserved
 }
 
-fn make_call(edit pool: Pool, edit open: List<Reservation>, call: Call) {
+fn make_call(edit pool: Pool, edit open: List<Reservation>, edit leases: List<Leased>, call: Call) {
   match call {
     :prepare(file, range) => {
       reservation = prepare_while_pages_move(edit pool, file, range) catch _ { return }
@@ -110,6 +147,23 @@ fn make_call(edit pool: Pool, edit open: List<Reservation>, call: Call) {
       _ = pool.commit(open.remove(at)) catch _ {}
     }
     :abort(at) => if 0 <= at < open.size { pool.abort(open.remove(at)) }
+    :into_lease(at) => if 0 <= at < open.size {
+      lease = open.remove(at).into_lease()
+      leases.push(Leased { ticket: lease.ticket, lease })
+    }
+    :commit_lease(at) => if 0 <= at < leases.size {
+      lease = leases[at].lease.take() else return
+      _ = pool.commit_lease(lease) catch _ {}
+      leases[at].is_open = false
+    }
+    :abort_lease(at) => if 0 <= at < leases.size {
+      pool.abort_lease(leases[at].lease.take() else return)
+      leases[at].is_open = false
+    }
+    :revoke(at) => if 0 <= at < leases.size {
+      pool.revoke(leases[at].ticket)
+      leases[at].is_open = false
+    }
     :punch_hole(file, hole) => pool.punch_hole(file, hole)
     :truncate(file, new_size) => pool.truncate(file, new_size)
     :set_limits(id, limits) => pool.set_limits(id, limits) catch _ {}

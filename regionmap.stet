@@ -56,6 +56,12 @@ pub unique type Pool {
     still_open(old @holds, @holds)
   }
 
+  // A reservation that has ended never opens again, so its charge can't come back twice.
+  claim every pub method {
+    @next_id >= old @next_id
+      and every id, _ in @holds { (old @holds).has(id) or id >= old @next_id }
+  }
+
   // A reservation only counts pages of its own range.
   claim every _, hold in @holds {
     every page: Int {
@@ -498,12 +504,54 @@ pub fn Pool.abort(edit self, take reservation: Reservation) {
 // Makes the reservation a lease. This is the only source of a ticket, so a plain reservation can
 // never be revoked.
 pub fn Reservation.into_lease(take self) -> Lease {
+  claim identical(result.ticket.reservation(), old self)
+
   Reservation { id, file, range, counted } = take self
   Lease { ticket: Ticket { id, file, range, counted } }
 }
 
 // Commits a lease as `commit` would. One that has been revoked is stale, and changes nothing.
 pub fn Pool.commit_lease(edit self, take lease: Lease) -> ignorable Receipt fails Stale {
+  spec held = (old lease).ticket.reservation()
+  spec was_open = (old self).is_open(held)
+  spec overlap =
+    count_pages(page => (old self).counted(held, page) and (old self).has(held.file, page))
+
+  claim fails == (not was_open or (old self).is_stale(held))
+  claim if was_open { @pending == old @pending - held.counted } else { identical(self, old self) }
+  claim @has_ended((old lease).ticket) and same_holds_but(held.id, old @holds, @holds)
+  claim if fails {
+    identical(@maps, old @maps) and @surplus_returned == old @surplus_returned
+  }
+
+  // The rest is what `commit` claims.
+  claim if succeeds {
+    result.surplus == overlap
+      and result.added == held.counted - overlap
+      and @charged == old @charged + result.added
+      and @surplus_returned == old @surplus_returned + overlap
+  }
+
+  claim if succeeds {
+    every other: FileId {
+      every page: Int {
+        @has(other, page)
+          == ((old self).has(other, page)
+            or (other == held.file and (old self).counted(held, page)))
+      }
+    }
+  }
+
+  claim if succeeds {
+    every page in held.range.start..held.range.end {
+      @has(held.file, page) or (old self).found_resident(held, page)
+    }
+  }
+
+  claim before wrong_pool() { not (old self).knows((old lease).ticket) }
+  claim before counter_is_full() { old @surplus_returned + overlap > Int.max_value() }
+  claim terminates
+
   Lease { ticket } = take lease
   if @has_ended(ticket) { fail Stale { file: ticket.file, range: ticket.range } }
   @commit(ticket.reservation())
@@ -511,6 +559,11 @@ pub fn Pool.commit_lease(edit self, take lease: Lease) -> ignorable Receipt fail
 
 // Aborts a lease as `abort` would. One that has been revoked changes nothing.
 pub fn Pool.abort_lease(edit self, take lease: Lease) {
+  claim is_revoked((old lease).ticket, old self, self)
+  claim before wrong_pool() { not (old self).knows((old lease).ticket) }
+  claim never panics except [wrong_pool]
+  claim terminates
+
   Lease { ticket } = take lease
   @revoke(ticket)
 }
@@ -518,6 +571,11 @@ pub fn Pool.abort_lease(edit self, take lease: Lease) {
 // Aborts the ticket's lease, unless it has ended already. So it's safe to call at any time, and
 // more than once, as a cleanup has to be.
 pub fn Pool.revoke(edit self, ticket: Ticket) {
+  claim is_revoked(ticket, old self, self)
+  claim before wrong_pool() { not (old self).knows(ticket) }
+  claim never panics except [wrong_pool]
+  claim terminates
+
   if not @has_ended(ticket) { @abort(ticket.reservation()) }
 }
 
@@ -965,8 +1023,26 @@ pub spec fn Pool.is_open(self, reservation: Reservation) -> Bool {
     and hold.counted.size == reservation.counted
 }
 
+// Whether the ticket's lease is open in this pool.
+pub spec fn Pool.is_leased(self, ticket: Ticket) -> Bool { @is_open(ticket.reservation()) }
+
+// Whether the ticket's lease is open in this pool, or has ended.
+pub spec fn Pool.knows(self, ticket: Ticket) -> Bool { @is_leased(ticket) or @has_ended(ticket) }
+
+// If the lease was open, its whole charge has come back, and no map or other reservation has
+// changed. If it wasn't, nothing has changed.
+spec fn is_revoked(ticket: Ticket, before: Pool, after: Pool) -> Bool {
+  if not before.is_leased(ticket) { return identical(after, before) }
+  after.has_ended(ticket)
+    and after.free() == before.free() + ticket.counted
+    and identical(after.maps, before.maps)
+    and same_holds_but(ticket.id, before.holds, after.holds)
+}
+
 // Tells a pool's reservations apart.
 internal spec fn Reservation.serial(self) -> Int { @id }
+
+internal spec fn Ticket.serial(self) -> Int { @id }
 
 // Whether this is one of the pages that an open reservation counted.
 pub spec fn Pool.counted(self, reservation: Reservation, page: Int) -> Bool {
