@@ -5,17 +5,19 @@ import ./regionmap { FileId, GroupId, Lease, Limits, PageRange, Pages, Pool, Res
 pub data Unreadable {}
 
 // A function that takes a lookup is proved for the lookups that it's given. This one stands for
-// every lookup that always gives the same answer for a page, or always fails on it.
+// every lookup that always gives the same answer for a page, or always fails or panics on it.
 pub fn prepare_with(
   edit pool: Pool,
   file: FileId,
   range: PageRange,
   resident: Set<Int>,
   unreadable: Set<Int>,
+  fatal: Set<Int>,
 ) -> Reservation {
   claim terminates
 
   pool.prepare(file, range, page => {
+    if fatal.has(page) { panic("a bug in the lookup") }
     if unreadable.has(page) { fail Unreadable {} }
     resident.has(page)
   })
@@ -23,14 +25,15 @@ pub fn prepare_with(
 
 // Nothing is known about this port's answers.
 pub port Residency {
-  has(page: Int) readonly within forever -> yes | no
+  has(page: Int) readonly within forever -> yes | no | fatal
 }
 
-// This stands for every other lookup: one that may wait, fail, or change its answer at any time.
+// This stands for every other lookup: one that may wait, fail, panic or change its answers.
 pub fn prepare_while_pages_move(edit pool: Pool, file: FileId, range: PageRange) -> Reservation {
   pool.prepare(file, range, page => match Residency.has(page) {
     :yes => true
     :no => false
+    :fatal => panic("a bug in the lookup")
     else => fail Unreadable {}
   })
 }
