@@ -22,6 +22,7 @@
 19. No charge comes back twice. Once a lease has ended, revoking or aborting it changes nothing, and committing it fails as stale. None of those panics.
 20. A lease that has ended leaves nothing in the pool, so it can't slow a later call.
 21. The package needs no permission.
+22. Whether a lookup can panic makes no difference to whether its program can be released.
 
 ## Other rules
 - An open reservation's charge is counted as `pending`, apart from `charged`, and its commit moves it there. So `charged + pending + free` is always the pool's size.

@@ -857,11 +857,17 @@ fn Pool.needed_pages<E>(
 ) -> PageSet fails Exhausted | E {
   proved require every page: Int { not answers.has(page) }
   claim if succeeds { result.size <= @room(file) }
+
+  // A claim can only call the lookup on a page where it's known not to panic. Only an `if` can ask
+  // that, so `not (if f(x) returns _ { false })` says it, here and in the invariants below. A plain
+  // `f(x) returns _` would block the release of a caller whose lookup has a panic in it.
   claim if succeeds {
     every page: Int {
       result.has(page)
           == (range.has(page) and not @has(file, page) and is_resident(page) returns false)
-        and (@has(file, page) or not range.has(page) or is_resident(page) returns _)
+        and (@has(file, page)
+          or not range.has(page)
+          or not (if is_resident(page) returns _ { false }))
     }
   }
 
@@ -904,7 +910,9 @@ fn Pool.needed_pages<E>(
 
     // This one is left out of the proofs for a lookup whose answers may change.
     invariant every each: Int {
-      if answers.get(each) is some(answer) { is_resident(each) returns again and again == answer }
+      if answers.get(each) is some(answer) {
+        not (if is_resident(each) returns again and again == answer { false })
+      }
     }
 
     decreases rest.size()
@@ -919,7 +927,9 @@ fn Pool.needed_pages<E>(
       }
 
       invariant every each: Int {
-        if answers.get(each) is some(answer) { is_resident(each) returns again and again == answer }
+        if answers.get(each) is some(answer) {
+          not (if is_resident(each) returns again and again == answer { false })
+        }
       }
 
       if ask(is_resident, page, edit answers) {

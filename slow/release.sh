@@ -33,7 +33,7 @@ fn main() {
 }
 END
   started=$(date +%s)
-  stet release --fix > ../report 2>&1 || { echo "not released: $1"; cat ../report; exit 1; }
+  stet release > ../report 2>&1 || { echo "not released: $1"; cat ../report; exit 1; }
   out/main | diff ../expected -
   echo "released in $(($(date +%s) - started)) s: $1"
 }
