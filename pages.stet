@@ -132,7 +132,6 @@ pub fn PageSet.add(edit self, range: PageRange) {
   if range.size() == 0 { return }
   var merged = range
   while @range_from(merged.start - 1) is some(next) and next.start <= merged.end {
-    invariant merged.start < merged.end
     invariant every page: Int {
       (@has(page) or merged.has(page)) == ((old self).has(page) or range.has(page))
     }

@@ -926,6 +926,7 @@ fn Pool.needed_pages<E>(
           and not (needed.has(each) and each >= run_start)
       }
 
+      // The prover can find this one here, but each caller's release proves it for another lookup.
       invariant every each: Int {
         if answers.get(each) is some(answer) {
           not (if is_resident(each) returns again and again == answer { false })
