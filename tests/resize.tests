@@ -120,3 +120,17 @@ test "a refused shrink says how far the pool can go" {
   expect "{TooSmall { smallest: 60 }}" == "the pool can't shrink below 60 pages"
   expect "{TooSmall { smallest: 1 }}" == "the pool can't shrink below 1 page"
 }
+
+test "a refusal puts commas in a large count, and a report doesn't" {
+  var pool = Pool.new(1200)
+  expect reserve(edit pool, log, 0, 1201) fails Exhausted(exhausted)
+    and "{exhausted}" == "the range needs more than the pool's 1,200 free pages"
+
+  reserve(edit pool, log, 0, 1000)
+  expect pool.resize(999) fails TooSmall(too_small)
+    and "{too_small}" == "the pool can't shrink below 1,000 pages"
+  expect "{pool.report()}" == """
+    pool of 1200: 1000 charged, 0 pending, 200 free, 0 surplus returned
+    file 7: 0..1000
+    """
+}
