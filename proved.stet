@@ -80,7 +80,7 @@ pub fn make_any_calls(size: Pages, calls: [Call]) -> (Pool, List<Reservation>, L
   for call in calls {
     invariant every reservation in open { pool.is_open(reservation) }
     invariant every j in 0..open.size {
-      every i in 0..j { open[i].serial() != open[j].serial() }
+      every i in 0..j { open[i].ticket().serial() != open[j].ticket().serial() }
     }
 
     invariant every each in leases {
@@ -92,7 +92,7 @@ pub fn make_any_calls(size: Pages, calls: [Call]) -> (Pool, List<Reservation>, L
     }
 
     invariant every each in leases {
-      every reservation in open { reservation.serial() != each.ticket.serial() }
+      every reservation in open { reservation.ticket().serial() != each.ticket.serial() }
     }
 
     invariant pool.pending
@@ -118,16 +118,17 @@ pub fn late_commit_adds(
   page: Int,
 ) -> Bool {
   proved require pool.is_open(early)
-  proved require every other in others { other.serial() != early.serial() }
-  proved require every each in leases { each.ticket.serial() != early.serial() }
+  proved require every other in others { other.ticket().serial() != early.ticket().serial() }
+  proved require every each in leases { each.ticket.serial() != early.ticket().serial() }
 
   // A truncated file never gets its pages back from a reservation that was prepared before.
   claim if result { page < new_size }
 
   pool.truncate(file, new_size)
   for call in calls {
-    invariant pool.is_open(early) and every other in others { other.serial() != early.serial() }
-    invariant every each in leases { each.ticket.serial() != early.serial() }
+    invariant pool.is_open(early)
+      and every other in others { other.ticket().serial() != early.ticket().serial() }
+    invariant every each in leases { each.ticket.serial() != early.ticket().serial() }
     invariant if early.file == file and pool.counted(early, page) and not pool.is_stale(early) {
       page < new_size
     }

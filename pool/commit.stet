@@ -25,67 +25,26 @@ Stale is Shown {
 // Adds the pages that were counted to the file's map, and refunds those that are there by now.
 // If it fails, it has aborted the reservation.
 pub fn Pool.commit(edit self, take reservation: Reservation) -> ignorable Receipt fails Stale {
-  spec file = (old reservation).file
-  spec overlap =
-    count_pages(page => (old self).counted(old reservation, page) and (old self).has(file, page))
+  spec ticket = (old reservation).ticket()
 
-  claim @pending == old @pending - (old reservation).counted
-  claim if fails {
-    identical(@maps, old @maps) and @surplus_returned == old @surplus_returned
+  claim if (old self).is_stale(old reservation) {
+    fails and is_abort_step(ticket, old self, self)
+  } else {
+    succeeds and is_commit_step(ticket, result, old self, self)
   }
-
-  // The count is settled exactly: the overlap is refunded, and the rest is charged.
-  claim if succeeds {
-    result.surplus == overlap
-      and result.added == (old reservation).counted - overlap
-      and @charged == old @charged + result.added
-      and @surplus_returned == old @surplus_returned + overlap
-  }
-
-  claim if succeeds {
-    every other: FileId {
-      every page: Int {
-        @has(other, page)
-          == ((old self).has(other, page)
-            or (other == file and (old self).counted(old reservation, page)))
-      }
-    }
-  }
-
-  // A fault anywhere in a committed range finds a page.
-  claim if succeeds {
-    every page in (old reservation).range.start..(old reservation).range.end {
-      @has(file, page) or (old self).found_resident(old reservation, page)
-    }
-  }
-
-  claim fails == (old self).is_stale(old reservation)
-  claim same_holds_but((old reservation).id, old @holds, @holds)
 
   // It accepts any reservation that's open in this pool, and no other.
   claim before wrong_pool() { not (old self).is_open(old reservation) }
   claim (old self).is_open(old reservation)
-
-  // It gives up only when the total surplus really won't fit in an Int.
-  claim before counter_is_full() { old @surplus_returned + overlap > Int.max_value() }
+  claim before counter_is_full() { (old self).would_overflow(ticket) }
   claim terminates
 
-  hold = @close(reservation)
-  if hold.is_stale { fail Stale { file: hold.file, range: hold.range } }
-  if hold.counted.size == 0 { return Receipt { added: 0, surplus: 0 } }
-
-  added = @charge(hold.file, hold.counted)
-  prove hold.counted.size - added == overlap
-  surplus = hold.counted.size - added
-  @surplus_returned = @surplus_returned.checked_add(surplus) else counter_is_full()
-  Receipt { added, surplus }
+  @commit_ticket(reservation.into_ticket())
 }
 
 // Returns a reservation's whole charge to the pool.
 pub fn Pool.abort(edit self, take reservation: Reservation) {
-  claim @free() == (old self).free() + (old reservation).counted
-  claim identical(@maps, old @maps)
-  claim same_holds_but((old reservation).id, old @holds, @holds)
+  claim is_abort_step((old reservation).ticket(), old self, self)
 
   // It accepts any reservation that's open in this pool, and no other.
   claim before wrong_pool() { not (old self).is_open(old reservation) }
@@ -93,17 +52,30 @@ pub fn Pool.abort(edit self, take reservation: Reservation) {
   claim never panics except [wrong_pool]
   claim terminates
 
-  _ = @close(reservation)
+  _ = @close(reservation.into_ticket())
+}
+
+// Does the work of `commit` and `commit_lease`.
+fn Pool.commit_ticket(edit self, ticket: Ticket) -> Receipt fails Stale {
+  hold = @close(ticket)
+  if hold.is_stale { fail Stale { file: hold.file, range: hold.range } }
+  if hold.counted.size == 0 { return Receipt { added: 0, surplus: 0 } }
+
+  added = @charge(hold.file, hold.counted)
+  prove hold.counted.size - added == (old self).overlap(hold)
+  surplus = hold.counted.size - added
+  @surplus_returned = @surplus_returned.checked_add(surplus) else counter_is_full()
+  Receipt { added, surplus }
 }
 
 // Finishes a reservation, and frees the pages that were set aside for it.
-fn Pool.close(edit self, take reservation: Reservation) -> Hold {
+fn Pool.close(edit self, ticket: Ticket) -> Hold {
   claim @charged == old @charged and @pending == old @pending - result.counted.size
 
   // The file has room for those pages again, which is why groups never make a commit fail.
   claim @groups.can_take(result.file, result.counted.size, @free())
 
-  Reservation { id, file, range, counted } = take reservation
+  Ticket { id, file, range, counted } = ticket
   is_ours = @holds.get(id) is some(found)
     and found.file == file
     and found.range == range
@@ -135,4 +107,61 @@ fn Pool.charge(edit self, file: FileId, counted: PageSet) -> Pages {
   @charged += added
   @groups.add_use(file, charged: added)
   added
+}
+
+// These definitions say what a commit and an abort do, for plain reservations and leases alike.
+// They're never compiled.
+
+// Whether a commit of the ticket leads from one state to the other, with this receipt.
+spec fn is_commit_step(ticket: Ticket, receipt: Receipt, before: Pool, after: Pool) -> Bool {
+  hold = before.holds.get(ticket.id) else return false
+  overlap = before.overlap(hold)
+
+  // The overlap is refunded, and the rest is charged.
+  is_settled_exactly = receipt.surplus == overlap
+    and receipt.added == ticket.counted - overlap
+    and after.charged == before.charged + receipt.added
+    and after.surplus_returned == before.surplus_returned + overlap
+
+  adds_just_the_counted_pages = every file: FileId {
+    every page: Int {
+      after.has(file, page)
+        == (before.has(file, page) or (file == ticket.file and hold.counted.has(page)))
+    }
+  }
+
+  // A fault anywhere in a committed range finds a page.
+  covers_the_range = every page in ticket.range.start..ticket.range.end {
+    after.has(ticket.file, page) or hold.answers.get(page) == true
+  }
+
+  ends_only(ticket, before, after)
+    and is_settled_exactly
+    and adds_just_the_counted_pages
+    and covers_the_range
+}
+
+// Whether an abort of the ticket leads from one state to the other. Its whole charge is free again,
+// and none of that counts as surplus.
+spec fn is_abort_step(ticket: Ticket, before: Pool, after: Pool) -> Bool {
+  ends_only(ticket, before, after)
+    and after.free() == before.free() + ticket.counted
+    and identical(after.maps, before.maps)
+    and after.surplus_returned == before.surplus_returned
+}
+
+// The ticket's pages are no longer pending, and every other reservation is left as it was.
+spec fn ends_only(ticket: Ticket, before: Pool, after: Pool) -> Bool {
+  after.pending == before.pending - ticket.counted
+    and same_holds_but(ticket.id, before.holds, after.holds)
+}
+
+// How many of the pages that a reservation counted are in its file's map by now.
+spec fn Pool.overlap(self, hold: Hold) -> Int {
+  count_pages(page => hold.counted.has(page) and @has(hold.file, page))
+}
+
+// Whether committing the ticket would take the total surplus past the largest Int.
+spec fn Pool.would_overflow(self, ticket: Ticket) -> Bool {
+  @holds.get(ticket.id) is some(hold) and @surplus_returned + @overlap(hold) > Int.max_value()
 }

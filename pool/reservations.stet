@@ -2,7 +2,8 @@
 
 part of regionmap
 
-// A prepared range, which has to be passed to `commit` or `abort` on the pool that prepared it.
+// A prepared range. It has to be passed to `commit` or `abort` on the pool that prepared it, or be
+// made a lease by `into_lease`.
 pub unique type Reservation {
   id: Int,
   pub readonly file: FileId,
@@ -11,6 +12,30 @@ pub unique type Reservation {
   // How many of the range's pages were neither reserved nor resident.
   pub readonly counted: Pages,
 } must finish
+
+// Names a reservation, whether or not it's a lease. It can be copied, so a cleanup can keep a
+// lease's ticket in case its holder is stopped. A `Reservation` can't just wrap one, since callers
+// read these fields from both types.
+pub type Ticket {
+  id: Int,
+  pub readonly file: FileId,
+  pub readonly range: PageRange,
+  pub readonly counted: Pages,
+}
+
+// This mustn't be `pub`, or a caller could revoke a plain reservation.
+internal fn Reservation.ticket(self) -> Ticket {
+  claim (result.id, result.file, result.range, result.counted) == (@id, @file, @range, @counted)
+
+  Ticket { id: @id, file: @file, range: @range, counted: @counted }
+}
+
+// Uses up the reservation. From here on, a plain one and a lease go through the same code.
+fn Reservation.into_ticket(take self) -> Ticket {
+  ticket = @ticket()
+  Reservation { .. } = take self
+  ticket
+}
 
 // The pool's record of an open reservation. It has the very pages that were counted, and not just
 // their number, so that a commit can't add a page that wasn't paid for.
@@ -27,16 +52,19 @@ type Answers = ProofOnly<SpecMap<Int, Bool>>
 
 // The claims are written in terms of these definitions, which are never compiled.
 
-// Whether the pool is waiting for this reservation to be committed or aborted.
-pub spec fn Pool.is_open(self, reservation: Reservation) -> Bool {
-  @holds.get(reservation.id) is some(hold)
-    and hold.file == reservation.file
-    and hold.range == reservation.range
-    and hold.counted.size == reservation.counted
+// Tells a pool's reservations apart.
+internal spec fn Ticket.serial(self) -> Int { @id }
+
+// Whether the ticket names one of this pool's open reservations.
+spec fn Pool.has_hold(self, ticket: Ticket) -> Bool {
+  @holds.get(ticket.id) is some(hold)
+    and hold.file == ticket.file
+    and hold.range == ticket.range
+    and hold.counted.size == ticket.counted
 }
 
-// Tells a pool's reservations apart.
-internal spec fn Reservation.serial(self) -> Int { @id }
+// Whether the pool is waiting for this reservation to be committed or aborted.
+pub spec fn Pool.is_open(self, reservation: Reservation) -> Bool { @has_hold(reservation.ticket()) }
 
 // Whether this is one of the pages that an open reservation counted.
 pub spec fn Pool.counted(self, reservation: Reservation, page: Int) -> Bool {

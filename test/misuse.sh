@@ -148,6 +148,12 @@ refused "keeping a reservation that became a lease" use-after-move <<'END'
   pool.abort(reservation)
 END
 
+refused "revoking a plain reservation" not-public <<'END'
+  reservation = pool.prepare(file, range, _ => false)
+  pool.revoke(reservation.ticket())
+  pool.abort(reservation)
+END
+
 refused "forging a ticket" private-field <<'END'
   pool.revoke(regionmap.Ticket { id: 0, file, range, counted: 4 })
 END
