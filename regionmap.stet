@@ -58,9 +58,13 @@ pub unique type Pool {
   }
   claim every pub method except [prepare, commit, commit_lease] { counter_is_full never called }
 
-  // Only these end a reservation, and each says that it ends just its own.
+  // Only these end a reservation, and each says that it ends just its own. Any other call can at
+  // most make one stale, and a stale one stays stale.
   claim every pub method except [commit, abort, commit_lease, abort_lease, revoke] {
-    still_open(old @holds, @holds)
+    every id, hold in old @holds {
+      @holds.get(id) is some(now)
+        and identical(now, Hold { ..hold, is_stale: hold.is_stale or now.is_stale })
+    }
   }
 
   // A reservation that has ended never opens again, so its charge can't come back twice.
@@ -102,14 +106,6 @@ pub unique type Pool {
       @groups.by_id.get(id)?.limits == (old @groups).by_id.get(id)?.limits
     }
   }
-
-// Every open reservation stays open, and can at most have gone stale. A stale one stays stale.
-spec fn still_open(before: Map<Int, Hold>, after: Map<Int, Hold>) -> Bool {
-  every id, hold in before {
-    after.get(id) is some(now)
-      and identical(now, Hold { ..hold, is_stale: hold.is_stale or now.is_stale })
-  }
-}
 
 pub fn Pool.new(size: Pages) -> Pool {
   claim result.size == size and result.free() == size and result.surplus_returned == 0
