@@ -23,7 +23,7 @@ fn map_memory(pages: Int) {
 }
 
 unique type Guard { ticket: regionmap.Ticket } cleanup Log.line("revoking {ticket.range}")
-unique type Held { guard: Guard, lease: regionmap.Lease }
+unique type GuardedLease { guard: Guard, lease: regionmap.Lease }
 
 port Residency {
   has(page: Int) readonly -> Bool
@@ -131,9 +131,9 @@ END
 
 refused "leaking a guarded lease when a call fails" not-finished <<'END'
   lease = pool.prepare(file, range, _ => false).into_lease()
-  held = Held { guard: Guard { ticket: lease.ticket }, lease }
-  map_memory(held.lease.ticket.counted)
-  pool.commit_lease(take held.lease)
+  guarded = GuardedLease { guard: Guard { ticket: lease.ticket }, lease }
+  map_memory(guarded.lease.ticket.counted)
+  pool.commit_lease(take guarded.lease)
 END
 
 refused "finishing a lease twice" use-after-move <<'END'

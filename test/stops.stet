@@ -12,19 +12,19 @@ locked port Memory = SharedPool { prepare, abort, revoke, report }
 type SharedPool { pool: Pool }
 
 unique type Guard { ticket: Ticket } cleanup Memory.revoke(ticket)
-unique type Held { guard: Guard, lease: Lease }
+unique type GuardedLease { guard: Guard, lease: Lease }
 
-fn Held.abort(take self) { Memory.abort(take @lease) }
+fn GuardedLease.abort(take self) { Memory.abort(take @lease) }
 
 // The lookup has work to do for each page, so a large prepare outlasts a short CPU limit.
-fn SharedPool.prepare(edit self, size: Pages) -> Held {
+fn SharedPool.prepare(edit self, size: Pages) -> GuardedLease {
   range = PageRange { start: 0, end: size }
   reservation = @pool.prepare(FileId(7), range, page => page % 1000 == 999) catch Exhausted(e) {
     panic("{e}")
   }
 
   lease = reservation.into_lease()
-  Held { guard: Guard { ticket: lease.ticket }, lease }
+  GuardedLease { guard: Guard { ticket: lease.ticket }, lease }
 }
 
 fn SharedPool.abort(edit self, take lease: Lease) { @pool.abort_lease(lease) }
@@ -41,9 +41,9 @@ fn compute_forever() {
 }
 
 fn hold_and_compute() {
-  held = Memory.prepare(4)
+  guarded = Memory.prepare(4)
   compute_forever()
-  held.abort()
+  guarded.abort()
 }
 
 fn prepare_and_abort_forever(size: Pages) {
@@ -51,7 +51,7 @@ fn prepare_and_abort_forever(size: Pages) {
 }
 
 fn hold_more_forever() {
-  var all = List<Held>()
+  var all = List<GuardedLease>()
   loop { all.push(Memory.prepare(4)) }
 }
 

@@ -45,10 +45,10 @@ type Promise {
 }
 
 // A reservation, as its caller holds it.
-type Held = plain(Reservation) | leased(Lease)
+type Prepared = plain(Reservation) | leased(Lease)
 
 // `open` is in the same order as the model's promises.
-type Caller { open: List<Held> = [], tickets: List<Ticket> = [] }
+type Caller { open: List<Prepared> = [], tickets: List<Ticket> = [] }
 
 type Model {
   size: Int,
@@ -252,14 +252,14 @@ fn refusal_of<E>(change: fn() fails E) -> E? {
   none
 }
 
-fn Held.commit(take self, edit pool: Pool) -> Receipt {
+fn Prepared.commit(take self, edit pool: Pool) -> Receipt {
   match take self {
     :plain(reservation) => pool.commit(reservation)
     :leased(lease) => pool.commit_lease(lease)
   }
 }
 
-fn Held.abort(take self, edit pool: Pool) {
+fn Prepared.abort(take self, edit pool: Pool) {
   match take self {
     :plain(reservation) => pool.abort(reservation)
     :leased(lease) => pool.abort_lease(lease)
@@ -332,7 +332,7 @@ fn compare(size: Size, steps: [Step]) {
   }
 
   // However it went, every page can be had back.
-  for held in take caller.open { held.abort(edit pool) }
+  for prepared in take caller.open { prepared.abort(edit pool) }
   for file in 0..3 { pool.truncate(FileId(u64(file)), 0) }
   expect pool.free() == model.size
   expect pool.kept() == model.limits.values().sum(limits => limits.minimum)

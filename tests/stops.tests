@@ -15,15 +15,15 @@ type SharedPool { pool: Pool }
 
 // A request holds its reservation as README.md shows.
 unique type Guard { ticket: Ticket } cleanup Memory.revoke(ticket)
-unique type Held { guard: Guard, lease: Lease }
+unique type GuardedLease { guard: Guard, lease: Lease }
 
-fn Held.commit(take self) -> Receipt { Memory.commit(take @lease) }
+fn GuardedLease.commit(take self) -> Receipt { Memory.commit(take @lease) }
 
-fn Held.abort(take self) { Memory.abort(take @lease) }
+fn GuardedLease.abort(take self) { Memory.abort(take @lease) }
 
-fn SharedPool.prepare(edit self, start: Pages, end: Pages) -> Held fails Exhausted {
+fn SharedPool.prepare(edit self, start: Pages, end: Pages) -> GuardedLease fails Exhausted {
   lease = @pool.prepare(file, PageRange { start, end }, _ => false).into_lease()
-  Held { guard: Guard { ticket: lease.ticket }, lease }
+  GuardedLease { guard: Guard { ticket: lease.ticket }, lease }
 }
 
 fn SharedPool.commit(edit self, take lease: Lease) -> Receipt fails Stale {
@@ -64,9 +64,9 @@ fn serve<E: Copy>(
 
 // Prepares pages 0 to 3, and holds them during the work.
 fn reserve_around(work: fn()) {
-  held = Memory.prepare(0, 4)
+  guarded = Memory.prepare(0, 4)
   work()
-  _ = held.commit()
+  _ = guarded.commit()
 }
 
 fn crash() { panic("a bug in the caller") }
@@ -111,9 +111,9 @@ fn outlive<E: Copy>(b_end: Pages, a: concurrent fn() fails E) -> (Text, Receipt)
     () => serve(request: a),
     () => tasks.isolated(() => {
       _ = tasks.sleep(10ms)
-      held = Memory.prepare(0, b_end)
+      guarded = Memory.prepare(0, b_end)
       _ = tasks.sleep(1s)
-      (summary(), held.commit())
+      (summary(), guarded.commit())
     }),
   )
 
@@ -131,11 +131,11 @@ fn pool_with_group() -> Pool {
 test "a stale reservation's whole charge comes back, and its group's counts follow" {
   with Memory = SharedPool { pool: pool_with_group() } {
     (after_stop, receipt) = outlive(8, () => {
-      held = Memory.prepare(0, 40)
+      guarded = Memory.prepare(0, 40)
       _ = tasks.sleep(20ms)
       Memory.truncate(20)
       crash()
-      held.abort()
+      guarded.abort()
     })
 
     expect after_stop == "pool of 100: 0 charged, 8 pending, 92 free (22 kept), 0 surplus returned"
@@ -156,9 +156,9 @@ test "a stop after the commit changes nothing" {
 
 test "a stop after the abort leaves another reservation of the same range alone" {
   (after_stop, receipt) = outlive(4, () => {
-    held = Memory.prepare(0, 4)
+    guarded = Memory.prepare(0, 4)
     _ = tasks.sleep(20ms)
-    held.abort()
+    guarded.abort()
     crash()
   })
 
@@ -181,15 +181,15 @@ test "requests that prepare and abort until they're stopped lose nothing, wherev
 }
 
 test "a holder whose lease was revoked can't commit it, and its abort changes nothing" {
-  held = Memory.prepare(0, 4)
-  Memory.revoke(held.lease.ticket)
+  guarded = Memory.prepare(0, 4)
+  Memory.revoke(guarded.lease.ticket)
   expect "{Memory.report()}" == all_free
 
   later = Memory.prepare(0, 4) catch e { panic("{e}") }
   if each(true, false) {
-    expect held.commit() fails Stale { file, range: PageRange { start: 0, end: 4 } }
+    expect guarded.commit() fails Stale { file, range: PageRange { start: 0, end: 4 } }
   } else {
-    held.abort()
+    guarded.abort()
   }
 
   expect summary() == "pool of 100: 0 charged, 4 pending, 96 free, 0 surplus returned"
@@ -238,14 +238,14 @@ fn Stop.happen(self) {
 
 // Without its stop, a request that's still holding its reservation aborts it.
 fn Request.run(self, lifetime: Duration, is_stopped: Bool) {
-  held = Memory.prepare(@start, @start + @size) catch Exhausted(_) { return }
+  guarded = Memory.prepare(@start, @start + @size) catch Exhausted(_) { return }
   _ = tasks.sleep(lifetime)
   if @truncates_to is some(new_size) { Memory.truncate(new_size) }
   if is_stopped and @progress == :holding { @stop.happen() }
   if @progress == :committed {
-    _ = held.commit() catch Stale(_) {}
+    _ = guarded.commit() catch Stale(_) {}
   } else {
-    held.abort()
+    guarded.abort()
   }
 
   if is_stopped { @stop.happen() }
