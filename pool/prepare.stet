@@ -1,4 +1,8 @@
 // The first phase of reserving: counting the pages that a range needs, and setting them aside.
+//
+// The claims here come in two sets. Those for any lookup go by the answers that it gave, so they
+// hold even if it waits or changes its answers. Those for a steady lookup call it themselves. Stet
+// only applies those to a lookup that uses no port, which always treats a page in the same way.
 
 part of regionmap
 
@@ -34,55 +38,16 @@ pub fn Pool.prepare<E>(
   range: PageRange,
   is_resident: readonly fn(Int) -> Bool fails E,
 ) -> Reservation fails Exhausted | E {
-  spec needed = count_pages(
-    page => range.has(page) and not (old self).has(file, page) and is_resident(page) returns false
-  )
+  // For any lookup.
 
-  claim if every page in range.start..range.end { is_resident(page) returns _ } {
-    fails == (needed > (old self).room(file))
-  }
-
+  claim identical(@maps, old @maps)
   claim if fails { identical(self, old self) }
-  claim if fails Exhausted { free, capped_by, is_rest_kept } {
-    free == @room(file)
-      and capped_by == (if @cap_left(file) == free { @group_of(file) } else { none })
-      and is_rest_kept == (capped_by is none and free < @free())
-  }
+  claim if fails Exhausted(refusal) { refusal.describes_room(self, file) }
 
-  // A group can always get its minimum, whatever other files have done.
-  claim if (old self).group_of(file) is some(id)
-      and (old self).group(id) is some(group)
-      and (every page in range.start..range.end { is_resident(page) returns _ }) {
-    if group.used() + needed <= group.limits.minimum { succeeds }
-  }
-
+  // It opens one new reservation, and sets aside the pages that it counted.
+  claim if succeeds { @is_open(result) }
   claim if succeeds {
-    result.file == file
-      and result.range == range
-      and result.counted == needed
-      and @pending == old @pending + needed
-  }
-
-  claim if succeeds {
-    every page: Int {
-      @counted(result, page)
-        == (range.has(page) and not @has(file, page) and is_resident(page) returns false)
-    }
-  }
-
-  claim if succeeds {
-    not @is_stale(result) and every page: Int {
-      if @found_resident(result, page) { is_resident(page) returns true }
-    }
-  }
-
-  // The claims that call the lookup only cover one that always gives the same answer for a page.
-  // These cover any lookup. It's asked about just the unreserved pages, and its answers decide.
-  claim if succeeds {
-    every page: Int {
-      (@answer(result, page) is not none) == (range.has(page) and not @has(file, page))
-        and @counted(result, page) == (@answer(result, page) == false)
-    }
+    not (old @holds).has(result.id) and same_holds_but(result.id, old @holds, @holds)
   }
 
   claim if succeeds {
@@ -93,14 +58,45 @@ pub fn Pool.prepare<E>(
       and not @is_stale(result)
   }
 
-  claim identical(@maps, old @maps)
-  claim if succeeds { @is_open(result) }
+  // The lookup is asked about just the unreserved pages, and its answers decide.
   claim if succeeds {
-    not (old @holds).has(result.id) and same_holds_but(result.id, old @holds, @holds)
+    every page: Int {
+      (@answer(result, page) is not none) == (range.has(page) and not @has(file, page))
+        and @counted(result, page) == (@answer(result, page) == false)
+    }
   }
 
   // It gives up only when the serial numbers have really run out.
   claim before counter_is_full() { old @next_id == Int.max_value() }
+
+  // For a steady lookup.
+
+  spec needed = count_pages(
+    page => range.has(page) and not (old self).has(file, page) and is_resident(page) returns false
+  )
+  spec always_answers = every page in range.start..range.end { is_resident(page) returns _ }
+
+  claim if always_answers { fails == (needed > (old self).room(file)) }
+  claim if succeeds { result.counted == needed }
+  claim if succeeds {
+    every page: Int {
+      @counted(result, page)
+        == (range.has(page) and not @has(file, page) and is_resident(page) returns false)
+    }
+  }
+
+  claim if succeeds {
+    every page: Int {
+      if @found_resident(result, page) { is_resident(page) returns true }
+    }
+  }
+
+  // A group can always get its minimum, whatever other files have done.
+  claim if (old self).group_of(file) is some(id)
+      and (old self).group(id) is some(group)
+      and always_answers {
+    if group.used() + needed <= group.limits.minimum { succeeds }
+  }
 
   var answers: Answers = proof_only(SpecMap())
   counted = @needed_pages(file, range, is_resident, edit answers)
@@ -127,28 +123,10 @@ fn Pool.needed_pages<E>(
   edit answers: Answers,
 ) -> PageSet fails Exhausted | E {
   proved require every page: Int { not answers.has(page) }
+
+  // For any lookup.
+
   claim if succeeds { result.size <= @room(file) }
-
-  // A claim can only call the lookup on a page where it's known not to panic. Only an `if` can ask
-  // that, so `not (if f(x) returns _ { false })` says it, here and in the invariants below. A plain
-  // `f(x) returns _` would block the release of a caller whose lookup has a panic in it.
-  claim if succeeds {
-    every page: Int {
-      result.has(page)
-          == (range.has(page) and not @has(file, page) and is_resident(page) returns false)
-        and (@has(file, page)
-          or not range.has(page)
-          or not (if is_resident(page) returns _ { false }))
-    }
-  }
-
-  claim if fails and (every page in range.start..range.end { is_resident(page) returns _ }) {
-    count_pages(
-      page => range.has(page) and not @has(file, page) and is_resident(page) returns false
-    ) > @room(file)
-  }
-
-  // The same for any lookup, by the answers that it gave.
   claim if succeeds {
     every page: Int {
       answers.has(page) == (range.has(page) and not @has(file, page))
@@ -156,16 +134,29 @@ fn Pool.needed_pages<E>(
     }
   }
 
-  claim if fails Exhausted { free, capped_by, is_rest_kept } {
-    free == @room(file)
-      and count_pages(page => answers.get(page) == false) > free
-      and capped_by == (if @cap_left(file) == free { @group_of(file) } else { none })
-      and is_rest_kept == (capped_by is none and free < @free())
+  claim if fails Exhausted(refusal) {
+    refusal.describes_room(self, file)
+      and count_pages(page => answers.get(page) == false) > refusal.free
   }
 
   // No lookup can get a group refused within its minimum.
   claim if fails Exhausted(_) and @group_of(file) is some(id) and @group(id) is some(group) {
     group.used() + count_pages(page => answers.get(page) == false) > group.limits.minimum
+  }
+
+  // For a steady lookup.
+
+  claim if succeeds {
+    every page: Int {
+      result.has(page)
+        == (range.has(page) and not @has(file, page) and is_resident(page) returns false)
+    }
+  }
+
+  claim if fails and (every page in range.start..range.end { is_resident(page) returns _ }) {
+    count_pages(
+      page => range.has(page) and not @has(file, page) and is_resident(page) returns false
+    ) > @room(file)
   }
 
   Room { pages: room, capped_by } = @groups.room(file, @free())
@@ -179,7 +170,11 @@ fn Pool.needed_pages<E>(
         and needed.has(each) == (answers.get(each) == false)
     }
 
-    // This one is left out of the proofs for a lookup whose answers may change.
+    // A steady lookup would give each of those answers again, and not panic. The claims that call
+    // it need both facts. But the prover only takes `returns` to rule out a panic in the condition
+    // of an `if`, so this says `not (if c { false })`, which otherwise means just `c`. With a plain
+    // `c`, a program whose lookup has a panic in it can't be released. This also has to be written
+    // out here, since it isn't proved inside a spec function.
     invariant every each: Int {
       if answers.get(each) is some(answer) {
         not (if is_resident(each) returns again and again == answer { false })
@@ -195,13 +190,6 @@ fn Pool.needed_pages<E>(
         answers.has(each) == (range.start <= each < page and not @has(file, each))
           and (needed.has(each) or run_start <= each < page) == (answers.get(each) == false)
           and not (needed.has(each) and each >= run_start)
-      }
-
-      // The prover can find this one here, but each caller's release proves it for another lookup.
-      invariant every each: Int {
-        if answers.get(each) is some(answer) {
-          not (if is_resident(each) returns again and again == answer { false })
-        }
       }
 
       if ask(is_resident, page, edit answers) {
@@ -248,4 +236,11 @@ fn Pool.first_gap(self, file: FileId, range: PageRange) -> PageRange? {
 
   if @maps.get(file) is some(map) { return map.first_gap(range) }
   if range.size() > 0 { range } else { none }
+}
+
+// Whether the refusal gives the file's room in this pool, and says what sets it.
+spec fn Exhausted.describes_room(self, pool: Pool, file: FileId) -> Bool {
+  @free == pool.room(file)
+    and @capped_by == (if pool.cap_left(file) == @free { pool.group_of(file) } else { none })
+    and @is_rest_kept == (@capped_by is none and @free < pool.free())
 }
