@@ -1,4 +1,4 @@
-fn range(start: Pages, end: Pages) -> PageRange { PageRange { start, end } }
+import ./tests/helpers { range }
 
 fn set_of(ranges: [PageRange]) -> PageSet {
   var set = PageSet.new()

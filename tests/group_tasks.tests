@@ -1,24 +1,20 @@
 // Tasks with files in different groups share one pool, while another changes its groups or size.
 
-import regionmap { FileId, GroupId, Limits, PageRange, Pool, Reservation }
+import regionmap { FileId, GroupId, Limits, Pool, Reservation }
 import sim
 import tasks
-
-const database = GroupId(1)
-const sorts = GroupId(2)
-const log = FileId(7)
-const scratch = FileId(9)
+import ./helpers { database, log, must_commit, pause, range, scratch, sorts }
 
 shared port Memory = SharedPool { prepare, commit, delete, try_to_move, shrink_toward, report }
 
 type SharedPool { pool: Pool }
 
 fn SharedPool.prepare(edit self, file: FileId, page: Size) -> Reservation? {
-  @pool.prepare(file, PageRange { start: page, end: page + 1 }, _ => false) catch _ { return none }
+  @pool.prepare(file, range(page, page + 1), _ => false) catch _ { return none }
 }
 
 fn SharedPool.commit(edit self, take reservation: Reservation) {
-  _ = @pool.commit(reservation) catch e { panic("{e}") }
+  must_commit(edit @pool, reservation)
   expect @pool.group(sorts) is some(group) and group.used() <= 2
 }
 
@@ -38,15 +34,13 @@ fn SharedPool.shrink_toward(edit self, size: Size) {
 
 fn SharedPool.report(self) -> regionmap.Report { @pool.report() }
 
-fn new_pool() -> Pool {
+fn small_pool() -> Pool {
   var pool = Pool.new(7)
   pool.set_limits(database, Limits { minimum: 3 })
   pool.set_limits(sorts, Limits { minimum: 0, cap: 2 })
   pool.move_file(log, database)
   pool
 }
-
-fn pause() { _ = tasks.sleep(Duration.from_ms(Sim.below(3))) }
 
 // Tries to reserve each of a file's first pages, and returns how many it got.
 fn grow(file: FileId, size: Size) -> Int {
@@ -62,7 +56,7 @@ fn grow(file: FileId, size: Size) -> Int {
 }
 
 test "a log gets its minimum while a sort takes all it can and moves in and out of a group" {
-  with Memory = SharedPool { pool: new_pool() } {
+  with Memory = SharedPool { pool: small_pool() } {
     reserved = simulate(only: [], () => tasks.map_index(3, task => {
       pause()
       if task == 0 { return grow(log, 3) }
@@ -83,7 +77,7 @@ test "a log gets its minimum while a sort takes all it can and moves in and out 
 }
 
 test "a log gets its minimum, and every commit succeeds, while an operator takes pages back" {
-  with Memory = SharedPool { pool: new_pool() } {
+  with Memory = SharedPool { pool: small_pool() } {
     reserved = simulate(only: [], () => tasks.map_index(3, task => {
       pause()
       if task == 0 { return grow(log, 3) }

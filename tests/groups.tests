@@ -1,24 +1,10 @@
 // Groups of files, through the calls that a user has.
 
 import regionmap {
-  Exhausted, FileId, GroupId, GroupRefusal, Limits, PageRange, Pages, Pool, Receipt, Reservation,
-  Stale,
+  Exhausted, FileId, GroupId, GroupRefusal, Limits, Pages, Pool, Receipt, Reservation, Stale,
 }
-
-const database = GroupId(1)
-const sorts = GroupId(2)
-const log = FileId(7)
-const scratch = FileId(9)
-
-fn range(start: Pages, end: Pages) -> PageRange { PageRange { start, end } }
-
-fn reserve(edit pool: Pool, file: FileId, start: Pages, end: Pages) {
-  reservation = pool.prepare(file, range(start, end), _ => false)
-  pool.commit(reservation)
-}
-
-fn must_prepare(edit pool: Pool, file: FileId, start: Pages, end: Pages) -> Reservation {
-  pool.prepare(file, range(start, end), _ => false) catch e { panic("{e}") }
+import ./helpers {
+  database, log, must_commit, must_prepare, pool_with_group, range, reserve, scratch, sorts,
 }
 
 // What the refusal says if the file's first pages can't be reserved.
@@ -32,15 +18,8 @@ fn counts(pool: Pool, id: GroupId) -> (Int, Int, Int, Int)? {
   pool.group(id).map(group => (group.charged, group.pending, group.kept(), group.file_count))
 }
 
-fn new_pool() -> Pool {
-  var pool = Pool.new(100)
-  pool.set_limits(database, Limits { minimum: 30, cap: 50 })
-  pool.move_file(log, database)
-  pool
-}
-
 test "a group's minimum is kept from other files until the group is removed" {
-  var pool = new_pool()
+  var pool = pool_with_group()
   expect pool.free() == 100 and pool.kept() == 30 and pool.room(scratch) == 70
   expect reserve(edit pool, scratch, 0, 71) fails Exhausted {
     free: 70,
@@ -57,7 +36,7 @@ test "a group's minimum is kept from other files until the group is removed" {
 }
 
 test "minimums can take up all the free pages, and no more" {
-  var pool = new_pool()
+  var pool = pool_with_group()
   reserve(edit pool, scratch, 0, 50)
   expect pool.set_limits(sorts, Limits { minimum: each(21, Int.max_value()) }) fails :too_few_free
   expect pool.set_limits(sorts, Limits { minimum: 21, cap: 20 }) fails :minimum_above_cap
@@ -70,7 +49,7 @@ test "minimums can take up all the free pages, and no more" {
 }
 
 test "a group gets its minimum after another file has taken all that it can" {
-  var pool = new_pool()
+  var pool = pool_with_group()
   expect pool.room(log) == 50 and pool.room(scratch) == 70
   expect reserve(edit pool, scratch, 0, 71) fails Exhausted {
     free: 70,
@@ -90,7 +69,7 @@ test "a group gets its minimum after another file has taken all that it can" {
 }
 
 test "a group's files share its cap, and a report lists them" {
-  var pool = new_pool()
+  var pool = pool_with_group()
   pool.move_file(FileId(8), database)
   pool.set_limits(sorts, Limits { minimum: 10 })
   reserve(edit pool, log, 0, 20)
@@ -128,7 +107,7 @@ test "a report has groups and their files in order of number, even if nothing is
 }
 
 test "a refusal names the group if its cap sets the room, even in a tie" {
-  var pool = new_pool()
+  var pool = pool_with_group()
   reserve(edit pool, scratch, 0, 50)
   expect reserve(edit pool, log, 0, 51) fails Exhausted {
     free: 50,
@@ -145,7 +124,7 @@ test "a refusal names the group if its cap sets the room, even in a tie" {
 }
 
 test "a refusal mentions kept pages only if they're kept for other groups" {
-  var pool = new_pool()
+  var pool = pool_with_group()
   expect refusal_text(edit pool, scratch, 71)
     == "the range needs more than the 70 free pages not kept for other groups"
 
@@ -154,7 +133,7 @@ test "a refusal mentions kept pages only if they're kept for other groups" {
 }
 
 test "a refusal mentions another group's kept pages, unless the file's own cap sets the room" {
-  var pool = new_pool()
+  var pool = pool_with_group()
   pool.set_limits(sorts, Limits { minimum: 50 })
   expect refusal_text(edit pool, log, 51)
     == "the range needs more than the 50 pages left under group 1's cap"
@@ -171,15 +150,13 @@ test "a refusal mentions another group's kept pages, unless the file's own cap s
 }
 
 test "a surplus and a hole are kept again while the group is below its minimum" {
-  var pool = new_pool(), open = List<Reservation>()
+  var pool = pool_with_group(), open = List<Reservation>()
   for _ in 0..2 { open.push(must_prepare(edit pool, log, 0, 20)) }
   open.push(must_prepare(edit pool, scratch, 0, 60))
   expect pool.free() == 0
 
   var surpluses = List<Int>()
-  for reservation in take open {
-    surpluses.push((pool.commit(reservation) catch e { panic("{e}") }).surplus)
-  }
+  for reservation in take open { surpluses.push(must_commit(edit pool, reservation).surplus) }
 
   expect surpluses == [0, 20, 0]
   expect (pool.free(), pool.kept(), pool.room(log), pool.room(scratch)) == (20, 10, 20, 10)
@@ -188,7 +165,7 @@ test "a surplus and a hole are kept again while the group is below its minimum" 
 }
 
 test "a stale reservation counts toward its group's use until it's finished" {
-  var pool = new_pool()
+  var pool = pool_with_group()
   reservation = must_prepare(edit pool, log, 0, 50)
   pool.truncate(log, 0)
   expect pool.room(log) == 0
@@ -197,7 +174,7 @@ test "a stale reservation counts toward its group's use until it's finished" {
 }
 
 test "new limits are refused for the first reason that applies" {
-  var pool = new_pool()
+  var pool = pool_with_group()
   reserve(edit pool, log, 0, 40)
   reserve(edit pool, scratch, 0, 50)
   expect pool.set_limits(database, Limits { minimum: 39, cap: 38 }) fails :minimum_above_cap
@@ -212,7 +189,7 @@ test "new limits are refused for the first reason that applies" {
 }
 
 test "a file's charged and pending pages move with it, if both groups can bear that" {
-  var pool = new_pool()
+  var pool = pool_with_group()
   pool.set_limits(sorts, Limits { minimum: 0 })
   reserve(edit pool, log, 0, 20)
   reservation = must_prepare(edit pool, log, 20, 30)
@@ -230,7 +207,7 @@ test "a file's charged and pending pages move with it, if both groups can bear t
 }
 
 test "a move in a full pool succeeds if one group needs as much less as the other needs more" {
-  var pool = new_pool()
+  var pool = pool_with_group()
   pool.set_limits(sorts, Limits { minimum: 30 })
   reserve(edit pool, log, 0, 30)
   reserve(edit pool, scratch, 0, 40)
@@ -240,14 +217,14 @@ test "a move in a full pool succeeds if one group needs as much less as the othe
 }
 
 test "putting a file where it is changes nothing, even at its group's cap" {
-  var pool = new_pool()
+  var pool = pool_with_group()
   reserve(edit pool, log, 0, 50)
   pool.move_file(log, database)
   expect counts(pool, database) == (50, 0, 0, 1)
 }
 
 test "a group can only be removed once it has no file" {
-  var pool = new_pool()
+  var pool = pool_with_group()
   expect pool.remove_group(database) fails :has_files
   expect pool.remove_group(GroupId(5)) fails :unknown_group
   expect pool.move_file(log, GroupId(5)) fails :unknown_group

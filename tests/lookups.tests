@@ -1,11 +1,8 @@
 // Lookups whose answers change, because pages are loaded and evicted while a prepare waits.
 
-import regionmap { Exhausted, FileId, PageRange, Pool, Receipt }
+import regionmap { Exhausted, Pool, Receipt }
 import tasks
-
-const heap = FileId(1)
-
-fn range(start: regionmap.Pages, end: regionmap.Pages) -> PageRange { PageRange { start, end } }
+import ./helpers { heap, range, reserve }
 
 data Unanswered {}
 
@@ -30,7 +27,7 @@ type PoolSize = Int where 2 <= it <= 8
 
 test "each unreserved page is asked about once, and that answer decides" (size: PoolSize) {
   var pool = Pool.new(size)
-  pool.commit(pool.prepare(heap, range(3, 5), _ => false))
+  reserve(edit pool, heap, 3, 5)
   before = pool.report()
 
   reservation = pool.prepare(heap, range(1, 7), ask_the_port) catch e {

@@ -1,27 +1,11 @@
 // Changing a pool's size while it's in use.
 
-import regionmap {
-  Exhausted, FileId, GroupId, Limits, PageRange, Pages, Pool, Receipt, Reservation, Stale, TooSmall,
-}
-
-const database = GroupId(1)
-const log = FileId(7)
-const scratch = FileId(9)
-
-fn reserve(edit pool: Pool, file: FileId, start: Pages, end: Pages) {
-  reservation = pool.prepare(file, PageRange { start, end }, _ => false)
-  pool.commit(reservation)
-}
-
-fn must_prepare(edit pool: Pool, file: FileId, start: Pages, end: Pages) -> Reservation {
-  pool.prepare(file, PageRange { start, end }, _ => false) catch e { panic("{e}") }
-}
+import regionmap { Exhausted, Limits, Pages, Pool, Receipt, Stale, TooSmall }
+import ./helpers { database, log, must_commit, must_prepare, reserve, scratch, summary }
 
 fn must_resize(edit pool: Pool, size: Pages) {
   pool.resize(size) catch e { panic("{e}") }
 }
-
-fn heading(pool: Pool) -> Text { "{pool.report()}".lines()[0] }
 
 test "a full pool can grow, and the new pages are free" {
   var pool = Pool.new(100)
@@ -30,7 +14,7 @@ test "a full pool can grow, and the new pages are free" {
 
   pool.resize(120)
   reserve(edit pool, log, 100, 120)
-  expect heading(pool) == "pool of 120: 120 charged, 0 pending, 0 free, 0 surplus returned"
+  expect summary(pool.report()) == "pool of 120: 120 charged, 0 pending, 0 free, 0 surplus returned"
 }
 
 test "a shrink stops at the charged and pending pages, and the commit still succeeds" {
@@ -50,11 +34,11 @@ test "a surplus can be given up once it's returned, and stays in the total" {
   first = must_prepare(edit pool, log, 0, 30)
   second = must_prepare(edit pool, log, 0, 30)
   must_resize(edit pool, 60)
-  _ = pool.commit(first) catch e { panic("{e}") }
+  must_commit(edit pool, first)
   expect pool.commit(second) == Receipt { added: 0, surplus: 30 }
 
   pool.resize(30)
-  expect heading(pool) == "pool of 30: 30 charged, 0 pending, 0 free, 30 surplus returned"
+  expect summary(pool.report()) == "pool of 30: 30 charged, 0 pending, 0 free, 30 surplus returned"
 }
 
 test "a stale reservation holds its page until it's finished, and then any size will do" {

@@ -1,12 +1,10 @@
 // Requests share one pool, and are stopped while they hold reservations.
 
-import regionmap {
-  Exhausted, FileId, GroupId, Lease, Limits, PageRange, Pages, Pool, Receipt, Stale, Ticket,
-}
+import regionmap { Exhausted, Lease, Pages, Pool, Receipt, Stale, Ticket }
 import sim
 import tasks { StopReason, StopReport }
+import ./helpers { log, pool_with_group, range, summary }
 
-const file = FileId(7)
 const all_free = "pool of 100: 0 charged, 0 pending, 100 free, 0 surplus returned"
 
 shared port Memory = SharedPool { prepare, commit, abort, revoke, truncate, room, report }
@@ -22,7 +20,7 @@ fn GuardedLease.commit(take self) -> Receipt { Memory.commit(take @lease) }
 fn GuardedLease.abort(take self) { Memory.abort(take @lease) }
 
 fn SharedPool.prepare(edit self, start: Pages, end: Pages) -> GuardedLease fails Exhausted {
-  lease = @pool.prepare(file, PageRange { start, end }, _ => false).into_lease()
+  lease = @pool.prepare(log, range(start, end), _ => false).into_lease()
   GuardedLease { guard: Guard { ticket: lease.ticket }, lease }
 }
 
@@ -34,15 +32,13 @@ fn SharedPool.abort(edit self, take lease: Lease) { @pool.abort_lease(lease) }
 
 fn SharedPool.revoke(edit self, ticket: Ticket) { @pool.revoke(ticket) }
 
-fn SharedPool.truncate(edit self, new_size: Pages) { @pool.truncate(file, new_size) }
+fn SharedPool.truncate(edit self, new_size: Pages) { @pool.truncate(log, new_size) }
 
-fn SharedPool.room(self) -> Pages { @pool.room(file) }
+fn SharedPool.room(self) -> Pages { @pool.room(log) }
 
 fn SharedPool.report(self) -> regionmap.Report { @pool.report() }
 
 with Memory = SharedPool { pool: Pool.new(100) }
-
-fn summary() -> Text { "{Memory.report()}".lines()[0] }
 
 fn compute_forever() -> never {
   loop {}
@@ -113,19 +109,12 @@ fn outlive<E: Copy>(b_end: Pages, a: concurrent fn() fails E) -> (Text, Receipt)
       _ = tasks.sleep(10ms)
       guarded = Memory.prepare(0, b_end)
       _ = tasks.sleep(1s)
-      (summary(), guarded.commit())
+      (summary(Memory.report()), guarded.commit())
     }),
   )
 
   expect reason == :panic
   outcome
-}
-
-fn pool_with_group() -> Pool {
-  var pool = Pool.new(100)
-  pool.set_limits(GroupId(1), Limits { minimum: 30, cap: 50 })
-  pool.move_file(file, GroupId(1))
-  pool
 }
 
 test "a stale reservation's whole charge comes back, and its group's counts follow" {
@@ -187,12 +176,13 @@ test "a holder whose lease was revoked can't commit it, and its abort changes no
 
   later = Memory.prepare(0, 4) catch e { panic("{e}") }
   if each(true, false) {
-    expect guarded.commit() fails Stale { file, range: PageRange { start: 0, end: 4 } }
+    expect guarded.commit() fails Stale { file: log, range: range(0, 4) }
   } else {
     guarded.abort()
   }
 
-  expect summary() == "pool of 100: 0 charged, 4 pending, 96 free, 0 surplus returned"
+  expect summary(Memory.report())
+    == "pool of 100: 0 charged, 4 pending, 96 free, 0 surplus returned"
   expect later.commit() == Receipt { added: 4, surplus: 0 }
 }
 

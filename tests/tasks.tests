@@ -1,10 +1,9 @@
 // Several tasks share one pool, and wait between their prepare and their commit.
 
-import regionmap { FileId, PageRange, Pages, Pool, Receipt, Reservation }
+import regionmap { PageRange, Pages, Pool, Receipt, Reservation }
 import sim
 import tasks { StopReport }
-
-const heap = FileId(1)
+import ./helpers { heap, pause }
 
 shared port Memory = SharedPool { prepare, commit, abort, punch_hole, truncate, report }
 
@@ -29,10 +28,8 @@ fn SharedPool.truncate(edit self, new_size: Pages) -> Int { @pool.truncate(heap,
 
 fn SharedPool.report(self) -> regionmap.Report { @pool.report() }
 
-fn pause() { _ = tasks.sleep(Duration.from_ms(Sim.below(3))) }
-
 // Prepares again for as long as a hole spoils the commit, and returns how many pages were added.
-fn reserve(range: PageRange) -> Int {
+fn reserve_with_retries(range: PageRange) -> Int {
   loop {
     pause()
     reservation = Memory.prepare(range) else panic("the pool has room for every task")
@@ -47,7 +44,7 @@ fn reserve(range: PageRange) -> Int {
 test "tasks that reserve overlapping ranges pay for each page once" {
   with Memory = SharedPool { pool: Pool.new(18) } {
     added = simulate(only: [], () => {
-      tasks.map([0, 2, 4], start => reserve(PageRange { start, end: start + 6 }))
+      tasks.map([0, 2, 4], start => reserve_with_retries(PageRange { start, end: start + 6 }))
     })
 
     expect added.sum() == 10
@@ -60,7 +57,7 @@ test "no page is lost when a hole is punched while tasks reserve" {
   with Memory = SharedPool { pool: Pool.new(18) } {
     changes = simulate(only: [], () => tasks.map_index(4, task => {
       if task < 3 {
-        return reserve(PageRange { start: 2 * task, end: 2 * task + 6 })
+        return reserve_with_retries(PageRange { start: 2 * task, end: 2 * task + 6 })
       }
 
       pause()
