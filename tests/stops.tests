@@ -1,13 +1,24 @@
 // Requests share one pool, and are stopped while they hold reservations.
 
-import regionmap { Exhausted, Lease, Pages, Pool, Receipt, Stale, Ticket }
+import regionmap { Exhausted, Lease, PageRange, Pages, Pool, Receipt, Reservation, Stale, Ticket }
 import sim
 import tasks { StopReason, StopReport }
-import ./helpers { log, pool_with_group, range, summary }
+import ./helpers { log, must_prepare, pool_with_group, range, summary }
 
 const all_free = "pool of 100: 0 charged, 0 pending, 100 free, 0 surplus returned"
 
-shared port Memory = SharedPool { prepare, commit, abort, revoke, truncate, room, report }
+shared port Memory = SharedPool {
+  prepare,
+  commit,
+  abort,
+  revoke,
+  prepare_plain,
+  abort_plain,
+  punch_hole,
+  truncate,
+  room,
+  report,
+}
 
 type SharedPool { pool: Pool }
 
@@ -31,6 +42,14 @@ fn SharedPool.commit(edit self, take lease: Lease) -> Receipt fails Stale {
 fn SharedPool.abort(edit self, take lease: Lease) { @pool.abort_lease(lease) }
 
 fn SharedPool.revoke(edit self, ticket: Ticket) { @pool.revoke(ticket) }
+
+fn SharedPool.prepare_plain(edit self, start: Pages, end: Pages) -> Reservation {
+  must_prepare(edit @pool, log, start, end)
+}
+
+fn SharedPool.abort_plain(edit self, take reservation: Reservation) { @pool.abort(reservation) }
+
+fn SharedPool.punch_hole(edit self, hole: PageRange) -> Pages { @pool.punch_hole(log, hole) }
 
 fn SharedPool.truncate(edit self, new_size: Pages) { @pool.truncate(log, new_size) }
 
@@ -184,6 +203,38 @@ test "a holder whose lease was revoked can't commit it, and its abort changes no
   expect summary(Memory.report())
     == "pool of 100: 0 charged, 4 pending, 96 free, 0 surplus returned"
   expect later.commit() == Receipt { added: 4, surplus: 0 }
+}
+
+test "a task that's canceled after its prepare can still abort" {
+  _ = tasks.within(1ms, () => {
+    reservation = Memory.prepare_plain(0, 100)
+    _ = tasks.sleep(1s)
+    Memory.abort_plain(reservation)
+    expect tasks.is_canceled()
+  })
+
+  expect "{Memory.report()}" == all_free
+}
+
+test "a task that panics while it holds a plain reservation leaves its charge pending" {
+  sim.allow_panics(1)
+  reason = serve(request: () => {
+    reservation = Memory.prepare_plain(0, 100)
+    crash()
+    Memory.abort_plain(reservation)
+  })
+
+  expect reason == :panic
+  expect Memory.punch_hole(range(0, 100)) == 0
+  expect Memory.report().pending == 100 and Memory.report().free == 0
+}
+
+test "a reservation that's held outside the work that panics can still be aborted" {
+  sim.allow_panics(1)
+  reservation = Memory.prepare_plain(0, 100)
+  expect tasks.isolated(crash) fails StopReport { reason: :panic, .. }
+  Memory.abort_plain(reservation)
+  expect "{Memory.report()}" == all_free
 }
 
 const max_requests = 5

@@ -2,10 +2,10 @@
 
 import regionmap { PageRange, Pages, Pool, Receipt, Reservation }
 import sim
-import tasks { StopReport }
+import tasks
 import ./helpers { heap, pause }
 
-shared port Memory = SharedPool { prepare, commit, abort, punch_hole, truncate, report }
+shared port Memory = SharedPool { prepare, commit, punch_hole, truncate, report }
 
 type SharedPool { pool: Pool }
 
@@ -19,8 +19,6 @@ fn SharedPool.commit(edit self, take reservation: Reservation) -> Receipt? {
   for page in range.start..range.end { expect @pool.is_reserved(heap, page) }
   receipt
 }
-
-fn SharedPool.abort(edit self, take reservation: Reservation) { @pool.abort(reservation) }
 
 fn SharedPool.punch_hole(edit self, hole: PageRange) -> Int { @pool.punch_hole(heap, hole) }
 
@@ -89,54 +87,5 @@ test "a file that's deleted while tasks hold reservations of it ends up with no 
     }))
 
     expect Memory.report().files == [] and Memory.report().free == 18
-  }
-}
-
-const whole_pool = PageRange { start: 0, end: 8 }
-
-fn prepare_whole_pool() -> Reservation {
-  Memory.prepare(whole_pool) else panic("the pool starts out free")
-}
-
-fn map_memory(has_bug: Bool) {
-  if has_bug { panic("a bug in the caller") }
-}
-
-test "a task that's canceled after its prepare can still abort" {
-  with Memory = SharedPool { pool: Pool.new(8) } {
-    _ = tasks.within(1ms, () => {
-      reservation = prepare_whole_pool()
-      _ = tasks.sleep(1s)
-      Memory.abort(reservation)
-      expect tasks.is_canceled()
-    })
-
-    expect Memory.report().free == 8
-  }
-}
-
-fn reserve_whole_pool(has_bug: Bool) {
-  reservation = prepare_whole_pool()
-  map_memory(has_bug)
-  _ = Memory.commit(reservation)
-}
-
-// A lease guards against this, as stops.tests shows.
-test "a task that panics while it holds a plain reservation leaves its charge pending" {
-  sim.allow_panics(1)
-  with Memory = SharedPool { pool: Pool.new(8) } {
-    expect tasks.isolated(() => reserve_whole_pool(true)) fails StopReport { reason: :panic, .. }
-    expect Memory.punch_hole(whole_pool) == 0
-    expect Memory.report().pending == 8 and Memory.report().free == 0
-  }
-}
-
-test "a reservation that's held outside the work that panics can still be aborted" {
-  sim.allow_panics(1)
-  with Memory = SharedPool { pool: Pool.new(8) } {
-    reservation = prepare_whole_pool()
-    expect tasks.isolated(() => map_memory(true)) fails StopReport { reason: :panic, .. }
-    Memory.abort(reservation)
-    expect Memory.report().free == 8
   }
 }
