@@ -363,49 +363,46 @@ fn random_group_step(edit rng: random.Rng, file: File) -> Step {
   }
 }
 
-// Generated lists are short, so this one keeps many reservations open through a long run.
-test "a pool agrees with the model through a long, busy run" {
+// What a long run has besides its steps on pages. Odds of 4 add such a step to one round in four.
+type Mix {
+  file_count: Size = 3,
+  has_leases: Bool = false,
+  group_odds: Size? = none,
+  resize_odds: Size? = none,
+}
+
+// Generated lists are short, so this draws a long one, which keeps many reservations open.
+fn long_run(mix: Mix) -> List<Step> {
   var rng = random.new(each(1, 2, 3)), steps = List<Step>()
   for _ in 0..1000 {
-    file = File(rng.below(2))
-    steps.push(random_page_step(edit rng, file))
+    file = File(rng.below(mix.file_count))
+    var step = random_page_step(edit rng, file)
+    if mix.has_leases and step is :prepare(span) and rng.below(3) > 0 { step = :lease(span) }
+    steps.push(step)
+
+    if mix.group_odds is some(odds) and rng.below(odds) == 0 {
+      steps.push(random_group_step(edit rng, file))
+    }
+
+    if mix.resize_odds is some(odds) and rng.below(odds) == 0 { steps.push(:resize(rng.below(41))) }
+    if mix.has_leases and rng.below(4) == 0 { steps.push(:revoke(u8(rng.below(8)))) }
   }
 
-  compare(each(10, 60), steps)
+  steps
+}
+
+test "a pool agrees with the model through a long, busy run" {
+  compare(each(10, 60), long_run(Mix { file_count: 2 }))
 }
 
 test "a pool agrees with the model through a long run in which its groups keep changing" {
-  var rng = random.new(each(1, 2, 3)), steps = List<Step>()
-  for _ in 0..1000 {
-    file = File(rng.below(3))
-    steps.push(random_page_step(edit rng, file))
-    if rng.below(2) == 0 { steps.push(random_group_step(edit rng, file)) }
-  }
-
-  compare(each(15, 30, 60), steps)
+  compare(each(15, 30, 60), long_run(Mix { group_odds: 2 }))
 }
 
 test "a pool agrees with the model through a long run in which its size keeps changing too" {
-  var rng = random.new(each(1, 2, 3)), steps = List<Step>()
-  for _ in 0..1000 {
-    file = File(rng.below(3))
-    steps.push(random_page_step(edit rng, file))
-    if rng.below(4) == 0 { steps.push(random_group_step(edit rng, file)) }
-    if rng.below(2) == 0 { steps.push(:resize(rng.below(41))) }
-  }
-
-  compare(each(0, 60), steps)
+  compare(each(0, 60), long_run(Mix { group_odds: 4, resize_odds: 2 }))
 }
 
 test "a pool agrees with the model through a long run in which leases are revoked" {
-  var rng = random.new(each(1, 2, 3)), steps = List<Step>()
-  for _ in 0..1000 {
-    file = File(rng.below(3))
-    step = random_page_step(edit rng, file)
-    steps.push(if step is :prepare(span) and rng.below(3) > 0 { :lease(span) } else { step })
-    if rng.below(4) == 0 { steps.push(random_group_step(edit rng, file)) }
-    if rng.below(4) == 0 { steps.push(:revoke(u8(rng.below(8)))) }
-  }
-
-  compare(each(15, 60), steps)
+  compare(each(15, 60), long_run(Mix { has_leases: true, group_odds: 4 }))
 }
