@@ -340,6 +340,8 @@ spec fn Groups.extra_kept(self, id: GroupId?, change: Int) -> Int {
   }
 }
 
+// A move only changes what's kept for the two groups that it's between. That's why `move_file` can
+// work out the new total without visiting the others.
 proof fn only_two_groups_change(groups: Groups, from: GroupId?, to: GroupId?, moved: Int) {
   require from != to
   claim groups.kept_after_move(from, to, moved)
@@ -349,6 +351,8 @@ proof fn only_two_groups_change(groups: Groups, from: GroupId?, to: GroupId?, mo
   only_one_group_changes(groups, to, moved)
 }
 
+// Restates one group's change as a sum over all the groups, so that the lemma above can match it
+// with `kept_after_move`, term by term.
 proof fn only_one_group_changes(groups: Groups, id: GroupId?, change: Int) {
   claim groups.extra_kept(id, change) == groups.by_id.entry_list().sum(entry => {
     if id == entry.key {

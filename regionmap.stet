@@ -49,7 +49,6 @@ pub unique type Pool {
 }
   claim @charged == @maps.values().sum(map => map.size)
   claim @pending == @holds.values().sum(hold => hold.counted.size)
-  claim @charged + @pending <= @size
   claim every id, _ in @holds { id < @next_id }
   claim every _, map in @maps { map.size > 0 }
   claim every pub method except [resize] { @size == old @size }
@@ -90,13 +89,15 @@ pub unique type Pool {
     }
   }
 
-  // Each page that's kept for a group is really there.
+  // Each page that's charged, pending or kept for a group is really there.
   claim @charged + @pending + @groups.kept <= @size
 
   // A group's counts are the sums for its files.
-  claim every id, group in @groups.by_id { group.charged == charged_to(id, @groups.members, @maps) }
   claim every id, group in @groups.by_id {
-    group.pending == pending_for(id, @groups.members, @holds)
+    group.charged == group_charged(id, @groups.members, @maps)
+  }
+  claim every id, group in @groups.by_id {
+    group.pending == group_pending(id, @groups.members, @holds)
   }
 
   // The groups only change when they're asked to.

@@ -76,8 +76,8 @@ fn Pool.release(edit self, file: FileId, range: PageRange) -> Pages {
   released = size_before - map.size
   if map.size == 0 { @maps.swap_remove(file) }
   prove every id: GroupId {
-    charged_to(id, @groups.members, @maps)
-      == charged_to(id, @groups.members, old @maps)
+    group_charged(id, @groups.members, @maps)
+      == group_charged(id, @groups.members, old @maps)
         - (if @groups.members.get(file) == id { released } else { 0 })
   }
 

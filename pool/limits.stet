@@ -75,8 +75,8 @@ pub fn Pool.group_of(self, file: FileId) -> GroupId? {
 pub fn Pool.group(self, id: GroupId) -> Group? {
   claim (result is none) == not @groups.by_id.has(id)
   claim if result is some(group) {
-    group.charged == charged_to(id, @groups.members, @maps)
-      and group.pending == pending_for(id, @groups.members, @holds)
+    group.charged == group_charged(id, @groups.members, @maps)
+      and group.pending == group_pending(id, @groups.members, @holds)
       and if group.limits.cap is some(cap) { group.charged + group.pending <= cap }
   }
 
@@ -102,11 +102,15 @@ pub spec fn Pool.cap_left(self, file: FileId) -> Int? {
 }
 
 // How many pages are in the maps of a group's files.
-spec fn charged_to(id: GroupId, members: Map<FileId, GroupId>, maps: Map<FileId, PageSet>) -> Int {
+spec fn group_charged(
+  id: GroupId,
+  members: Map<FileId, GroupId>,
+  maps: Map<FileId, PageSet>,
+) -> Int {
   maps.entry_list().sum(entry => if members.get(entry.key) == id { entry.value.size } else { 0 })
 }
 
 // How many pages the open reservations of a group's files counted, whether or not they're stale.
-spec fn pending_for(id: GroupId, members: Map<FileId, GroupId>, holds: Map<Int, Hold>) -> Int {
+spec fn group_pending(id: GroupId, members: Map<FileId, GroupId>, holds: Map<Int, Hold>) -> Int {
   holds.values().sum(hold => if members.get(hold.file) == id { hold.counted.size } else { 0 })
 }

@@ -5,7 +5,7 @@ part of regionmap
 // Puts a file in a group, or takes it out of any if `to` is none. Its charged and pending pages go
 // with it, and its open reservations can be finished as before.
 pub fn Pool.move_file(edit self, file: FileId, to: GroupId?) fails GroupRefusal {
-  spec moved = charged_in(file, old @maps) + pending_in(file, old @holds)
+  spec moved = (old self).page_count(file) + (old self).file_pending(file)
   spec expected = (old @groups).refusal_of_move(file, to, moved, (old self).free())
 
   claim if fails GroupRefusal(reason) {
@@ -27,22 +27,21 @@ pub fn Pool.move_file(edit self, file: FileId, to: GroupId?) fails GroupRefusal 
   charged = @maps.get(file)?.size else 0
   pending = @pending_pages(file)
 
-  spec before = @groups.members
-  proof file_is_part_of_its_group(file, before, @maps, @holds)
+  proof file_is_part_of_its_group(self, file)
   @groups.move_file(file, to, charged, pending, @free())
-  proof sums_follow_a_move(file, before, @groups.members, @maps, @holds)
+  proof sums_follow_a_move(old self, file, @groups.members)
 }
 
 // Returns how many pages the file's open reservations counted.
 fn Pool.pending_pages(self, file: FileId) -> Pages {
-  claim result == pending_in(file, @holds)
+  claim result == @file_pending(file)
 
-  prove pending_in(file, @holds) <= @pending
+  prove @file_pending(file) <= @pending
   var pages = 0
   for _, hold in @holds {
     invariant pages + _rest.entry_list()
         .sum(later => if later.value.file == file { later.value.counted.size } else { 0 })
-      == pending_in(file, @holds)
+      == @file_pending(file)
 
     if hold.file == file { pages += hold.counted.size }
   }
@@ -50,64 +49,52 @@ fn Pool.pending_pages(self, file: FileId) -> Pages {
   pages
 }
 
-// How many pages are in one file's map.
-spec fn charged_in(file: FileId, maps: Map<FileId, PageSet>) -> Int {
-  if maps.get(file) is some(map) { map.size } else { 0 }
-}
+// The rest is only for the proof that a move keeps each group's counts right.
 
-// How many pages the open reservations of one file counted.
-spec fn pending_in(file: FileId, holds: Map<Int, Hold>) -> Int {
-  holds.values().sum(hold => if hold.file == file { hold.counted.size } else { 0 })
+// How many pages the file's open reservations counted. `page_count` gives its charged pages.
+spec fn Pool.file_pending(self, file: FileId) -> Int {
+  @holds.values().sum(hold => if hold.file == file { hold.counted.size } else { 0 })
 }
-
-// The rest are lemmas, for the proof that a move keeps each group's counts right.
 
 // A file's pages are among its group's, and are apart from any other group's.
-proof fn file_is_part_of_its_group(
-  file: FileId,
-  members: Map<FileId, GroupId>,
-  maps: Map<FileId, PageSet>,
-  holds: Map<Int, Hold>,
-) {
-  claim charged_in(file, maps) <= maps.values().sum(map => map.size)
-  claim pending_in(file, holds) <= holds.values().sum(hold => hold.counted.size)
+proof fn file_is_part_of_its_group(pool: Pool, file: FileId) {
+  spec members = pool.groups.members
+  spec charged = pool.page_count(file)
+  spec pending = pool.file_pending(file)
+
+  claim charged <= pool.charged and pending <= pool.pending
   claim every id: GroupId {
     if members.get(file) == id {
-      charged_in(file, maps) <= charged_to(id, members, maps)
+      charged <= group_charged(id, members, pool.maps)
     } else {
-      charged_in(file, maps) + charged_to(id, members, maps) <= maps.values().sum(map => map.size)
+      charged + group_charged(id, members, pool.maps) <= pool.charged
     }
   }
 
   claim every id: GroupId {
     if members.get(file) == id {
-      pending_in(file, holds) <= pending_for(id, members, holds)
+      pending <= group_pending(id, members, pool.holds)
     } else {
-      pending_in(file, holds) + pending_for(id, members, holds)
-        <= holds.values().sum(hold => hold.counted.size)
+      pending + group_pending(id, members, pool.holds) <= pool.pending
     }
   }
 }
 
 // If one file changes groups, its pages leave the one's sums and join the other's.
-proof fn sums_follow_a_move(
-  file: FileId,
-  before: Map<FileId, GroupId>,
-  after: Map<FileId, GroupId>,
-  maps: Map<FileId, PageSet>,
-  holds: Map<Int, Hold>,
-) {
+proof fn sums_follow_a_move(pool: Pool, file: FileId, after: Map<FileId, GroupId>) {
+  spec before = pool.groups.members
+  spec charged = pool.page_count(file)
+  spec pending = pool.file_pending(file)
+
   require every other: FileId { other == file or after.get(other) == before.get(other) }
+
   claim every id: GroupId {
-    charged_to(id, after, maps) - (if after.get(file) == id { charged_in(file, maps) } else { 0 })
-      == charged_to(id, before, maps)
-        - (if before.get(file) == id { charged_in(file, maps) } else { 0 })
+    group_charged(id, after, pool.maps) - (if after.get(file) == id { charged } else { 0 })
+      == group_charged(id, before, pool.maps) - (if before.get(file) == id { charged } else { 0 })
   }
 
   claim every id: GroupId {
-    pending_for(id, after, holds)
-        - (if after.get(file) == id { pending_in(file, holds) } else { 0 })
-      == pending_for(id, before, holds)
-        - (if before.get(file) == id { pending_in(file, holds) } else { 0 })
+    group_pending(id, after, pool.holds) - (if after.get(file) == id { pending } else { 0 })
+      == group_pending(id, before, pool.holds) - (if before.get(file) == id { pending } else { 0 })
   }
 }

@@ -78,17 +78,17 @@ fn Model.files(self, group: GroupId) -> List<File> {
   @members.keys().filter(file => @members[file] == group).sorted()
 }
 
-fn Model.charged_to(self, group: GroupId) -> Int {
+fn Model.group_charged(self, group: GroupId) -> Int {
   @reserved.count(((file, _)) => @members.get(file) == group)
 }
 
-fn Model.pending_for(self, group: GroupId) -> Int {
+fn Model.group_pending(self, group: GroupId) -> Int {
   @promises
     .filter(promise => @members.get(promise.span.file) == group)
     .sum(promise => promise.counted.size)
 }
 
-fn Model.used(self, group: GroupId) -> Int { @charged_to(group) + @pending_for(group) }
+fn Model.used(self, group: GroupId) -> Int { @group_charged(group) + @group_pending(group) }
 
 fn Model.kept_for(self, group: GroupId) -> Int { max(@limits[group].minimum - @used(group), 0) }
 
@@ -235,8 +235,9 @@ fn expect_same_state(pool: Pool, model: Model) {
   for entry in report.groups {
     group = entry.group
     expect pool.group(entry.id) == group and group.limits == model.limits[entry.id]
-    expect group.charged == model.charged_to(entry.id)
-    expect group.pending == model.pending_for(entry.id) and group.kept() == model.kept_for(entry.id)
+    expect group.charged == model.group_charged(entry.id)
+    expect group.pending == model.group_pending(entry.id)
+      and group.kept() == model.kept_for(entry.id)
     expect entry.files == model.files(entry.id).map(file => FileId(u64(file)))
     expect group.file_count == entry.files.size
   }
