@@ -146,10 +146,15 @@ fn Pool.needed_pages<E>(
 
   // For a steady lookup.
 
+  // It would give each of those answers again, and not panic. prepare's claims call it, so they
+  // need both facts. But the prover only takes `returns` to rule out a panic in the condition of an
+  // `if`, so this says `not (if c { false })`, which otherwise means just `c`. With a plain `c`, a
+  // program whose lookup has a panic in it can't be released.
   claim if succeeds {
-    every page: Int {
-      result.has(page)
-        == (range.has(page) and not @has(file, page) and is_resident(page) returns false)
+    every each: Int {
+      if answers.get(each) is some(answer) {
+        not (if is_resident(each) returns again and again == answer { false })
+      }
     }
   }
 
@@ -170,11 +175,8 @@ fn Pool.needed_pages<E>(
         and needed.has(each) == (answers.get(each) == false)
     }
 
-    // A steady lookup would give each of those answers again, and not panic. The claims that call
-    // it need both facts. But the prover only takes `returns` to rule out a panic in the condition
-    // of an `if`, so this says `not (if c { false })`, which otherwise means just `c`. With a plain
-    // `c`, a program whose lookup has a panic in it can't be released. This also has to be written
-    // out here, since it isn't proved inside a spec function.
+    // This is the first claim for a steady lookup. It's repeated here, since the prover can't prove
+    // it through a spec function.
     invariant every each: Int {
       if answers.get(each) is some(answer) {
         not (if is_resident(each) returns again and again == answer { false })
