@@ -146,15 +146,17 @@ fn Pool.needed_pages<E>(
 
   // For a steady lookup.
 
-  // It would give each of those answers again, and not panic. prepare's claims call it, so they
-  // need both facts. But the prover only takes `returns` to rule out a panic in the condition of an
-  // `if`, so this says `not (if c { false })`, which otherwise means just `c`. With a plain `c`, a
-  // program whose lookup has a panic in it can't be released.
+  // prepare's claims call the lookup on each unreserved page, so this also says that it doesn't
+  // panic there. The prover only takes `returns` to rule out a panic in the condition of an `if`.
+  // Hence `not (if c { false })`, which otherwise means just `c`. With a plain `c`, a program whose
+  // lookup has a panic in it can't be released.
   claim if succeeds {
-    every each: Int {
-      if answers.get(each) is some(answer) {
-        not (if is_resident(each) returns again and again == answer { false })
-      }
+    every page: Int {
+      result.has(page)
+          == (range.has(page) and not @has(file, page) and is_resident(page) returns false)
+        and (@has(file, page)
+          or not range.has(page)
+          or not (if is_resident(page) returns _ { false }))
     }
   }
 
@@ -175,8 +177,8 @@ fn Pool.needed_pages<E>(
         and needed.has(each) == (answers.get(each) == false)
     }
 
-    // This is the first claim for a steady lookup. It's repeated here, since the prover can't prove
-    // it through a spec function.
+    // A steady lookup would give each of those answers again, and not panic. This needs the same
+    // `not (if …)` as the claim above. They can't share a spec function, as it doesn't work in one.
     invariant every each: Int {
       if answers.get(each) is some(answer) {
         not (if is_resident(each) returns again and again == answer { false })
