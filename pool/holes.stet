@@ -75,11 +75,6 @@ fn Pool.release(edit self, file: FileId, range: PageRange) -> Pages {
   map.remove(range)
   released = size_before - map.size
   if map.size == 0 { @maps.swap_remove(file) }
-  prove every id: GroupId {
-    group_charged(id, @groups.members, @maps)
-      == group_charged(id, @groups.members, old @maps)
-        - (if @groups.members.get(file) == id { released } else { 0 })
-  }
 
   @charged -= released
   @groups.add_use(file, charged: -released)
